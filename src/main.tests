@@ -1,0 +1,29 @@
+// These tests run the real main on a simulated machine.
+import server/scenarios { CommandResult, run_command }
+
+fn with_tool(scene: fn()) { scenarios.run(main, autostart: false, scene) }
+
+test "the simulated meter keeps its settings, and answers each line" with scenarios {
+  input = "READ\nMODE acv\nRANGE 200\nREAD\nRANGE 3\nSYNC 7\nMODE ohms\nREAD\n"
+  stdout = """
+    READING 4.998 dcv auto #1
+    OK
+    OK
+    READING overload acv 200 #2
+    ERROR unknown range
+    SYNC 7
+    OK
+    READING 0.142 ohms auto #3
+
+    """
+  with_tool(() => {
+    expect run_command("simulate", input: input) == CommandResult { stdout }
+  })
+}
+
+test "help, and a wrong command line" with scenarios {
+  with_tool(() => {
+    expect run_command("--help").stdout.contains("simulate")
+    expect run_command("simulate --late-every -1").exit_code == 2
+  })
+}

@@ -1,0 +1,81 @@
+// The meter's language: one line for each command, and one line for each answer.
+
+pub type Mode = dcv | acv | dca | aca | ohms
+
+// The largest value that can be read, in the mode's own unit.
+pub table Range | word: Str {
+  auto          | "auto"
+  up_to_0_2     | "0.2"
+  up_to_2       | "2"
+  up_to_20      | "20"
+  up_to_200     | "200"
+  up_to_2000    | "2000"
+}
+
+// The defaults are what the meter has when it's switched on.
+pub data Settings { mode: Mode = :dcv, range: Range = :auto }
+
+pub type Command = set_mode(Mode) | set_range(Range) | read | sync(Int)
+
+// A reading is passed on as the helper worded it.
+pub type Answer = ok | reading(Text) | synced(Int) | error(Text)
+
+// Returns the settings after the meter has carried out a command.
+pub fn Settings.after(self, command: Command) -> Settings {
+  match command {
+    :set_mode(mode) => Settings { mode, range: :auto }
+    :set_range(range) => Settings { mode: @mode, range }
+    :read | :sync(_) => self
+  }
+}
+
+pub fn Command.line(self) -> Text {
+  match self {
+    :set_mode(mode) => "MODE {mode.name}\n"
+    :set_range(range) => "RANGE {range.word}\n"
+    :read => "READ\n"
+    :sync(token) => "SYNC {token}\n"
+  }
+}
+
+pub fn Answer.line(self) -> Text {
+  match self {
+    :ok => "OK\n"
+    :reading(value) => "READING {value}\n"
+    :synced(token) => "SYNC {token}\n"
+    :error(reason) => "ERROR {reason}\n"
+  }
+}
+
+pub table BadCommand | message: Str {
+  unknown_command    | "unknown command"
+  unknown_mode       | "unknown mode"
+  unknown_range      | "unknown range"
+}
+
+pub fn parse_command(line: [u8]) -> Command {
+  text = line.utf8() else fail BadCommand.unknown_command
+  match text.words().list() {
+    ["MODE", word] => :set_mode(Mode.from_name(word) else fail BadCommand.unknown_mode)
+    ["RANGE", word] => :set_range(range_named(word) else fail BadCommand.unknown_range)
+    ["READ"] => :read
+    ["SYNC", token] => :sync(token.to_int() else fail BadCommand.unknown_command)
+    else => fail BadCommand.unknown_command
+  }
+}
+
+fn range_named(word: Str) -> Range? { Range.all.first_where(range => range.word == word) }
+
+// Returns none for a line that isn't an answer. That includes one with a control character, which
+// a script might take for the end of a line.
+pub fn parse_answer(line: [u8]) -> Answer? {
+  text = (try line.utf8()).trim()
+  if text.bytes.any(byte => byte < ' ') { return none }
+  match text.cut(' ') {
+    ("OK", none) => :ok
+    ("READING", some(value)) => :reading(value)
+    ("SYNC", some(token)) => :synced(try token.to_int())
+    ("ERROR", some(reason)) => :error(reason)
+    else => none
+  }
+}

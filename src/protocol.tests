@@ -1,0 +1,29 @@
+test "a command reads back as it was written" (command: Command) {
+  expect parse_command(command.line().trim_suffix("\n")) == command
+}
+
+test "commands" {
+  expect parse_command("  RANGE \t0.2 ") == :set_range(:up_to_0_2)
+  expect parse_command("MODE ohms") == :set_mode(:ohms)
+  expect parse_command("MODE volts") fails BadCommand.unknown_mode
+  expect parse_command("RANGE 3") fails BadCommand.unknown_range
+  expect parse_command(
+    each("", "read", "READ 2", "MODE", "SYNC x")
+  ) fails BadCommand.unknown_command
+  expect parse_command([0xff]) fails BadCommand.unknown_command
+}
+
+test "answers" {
+  line = each("OK", "READING 1.5 V", "SYNC 12", "ERROR blown fuse")
+  expect parse_answer(line)?.line() == "{line}\n"
+}
+
+test "what isn't an answer" {
+  expect parse_answer(each("", "OK then", "READING", "READING ", "READING 1\rOK", "SYNC")) is none
+}
+
+test "a new mode starts on the automatic range" {
+  settings = Settings {}.after(:set_range(:up_to_2))
+  expect settings == Settings { mode: :dcv, range: :up_to_2 }
+  expect settings.after(:set_mode(:aca)) == Settings { mode: :aca, range: :auto }
+}
