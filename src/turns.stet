@@ -1,0 +1,80 @@
+// Decides whose turn at the meter is next. A request that suits the meter's present settings may
+// overtake earlier ones, but only as often as the limit allows.
+import ./protocol { Settings }
+
+pub type ScriptId = distinct Int
+
+pub data Request { script: ScriptId, settings: Settings }
+
+// Tickets are numbered in the order that the requests came.
+pub data Waiting { request: Request, ticket: Size, times_overtaken: Size }
+
+pub type Turns {
+  pub readonly max_overtakes: Size,
+  pub readonly waiting: List<Waiting> = [],
+  next_ticket: Size = 0,
+  served_tickets: ProofOnly<List<Size>> = proof_only([]),
+}
+  // No request has been overtaken too often. This counts the later tickets that were really served,
+  // and doesn't trust `times_overtaken`.
+  claim every each in @waiting {
+    @served_tickets.count(served => served > each.ticket) <= @max_overtakes
+  }
+
+  claim every each in @waiting {
+    each.times_overtaken == @served_tickets.count(served => served > each.ticket)
+  }
+  claim every later in 0..@waiting.size {
+    every earlier in 0..later { @waiting[earlier].ticket < @waiting[later].ticket }
+  }
+  claim every each in @waiting { each.ticket < @next_ticket }
+  claim every served in @served_tickets { served < @next_ticket }
+
+pub fn Turns.new(max_overtakes: Size) -> Turns { Turns { max_overtakes } }
+
+pub fn Turns.add(edit self, request: Request) {
+  claim @waiting
+    == old @waiting + [Waiting { request, ticket: old @next_ticket, times_overtaken: 0 }]
+  claim @max_overtakes == old @max_overtakes and @served_tickets == old @served_tickets
+
+  @waiting.push(Waiting { request, ticket: @next_ticket, times_overtaken: 0 })
+  @next_ticket += 1
+}
+
+// Removes and returns the request that needs the least switching, of those that may go now. The
+// oldest wins a tie. `current` is none if the meter's settings aren't known.
+pub fn Turns.take_next(edit self, current: Settings?) -> Request? {
+  claim (result is none) == (old @waiting).is_empty()
+  claim @max_overtakes == old @max_overtakes
+
+  // Just that request leaves, and its ticket counts as served.
+  claim if result is some(request) {
+    any at in 0..(old @waiting).size {
+      (old @waiting)[at].request == request
+        and @served_tickets == old @served_tickets + [(old @waiting)[at].ticket]
+        and @waiting.size == (old @waiting).size - 1
+        and every i in 0..@waiting.size {
+          @waiting[i].request == (old @waiting)[if i < at { i } else { i + 1 }].request
+            and @waiting[i].ticket == (old @waiting)[if i < at { i } else { i + 1 }].ticket
+        }
+    }
+  }
+
+  position = try @choose(current)
+  chosen = @waiting.remove(position)
+  for i in 0..position { @waiting[i].times_overtaken += 1 }
+  @served_tickets = proof_only(@served_tickets + [chosen.ticket])
+  chosen.request
+}
+
+fn Turns.choose(self, current: Settings?) -> Size? {
+  // Nothing behind a request that has reached the limit may go before it.
+  blocker = @waiting.find_where(each => each.times_overtaken >= @max_overtakes)
+  end = if blocker is some(at) { at + 1 } else { @waiting.size }
+  @waiting[..end].find_min_by(each => switches_needed(current, each.request.settings))
+}
+
+// A change of mode takes a change of range too.
+fn switches_needed(current: Settings?, wanted: Settings) -> Int {
+  if current == wanted { 0 } else if current?.mode == wanted.mode { 1 } else { 2 }
+}
