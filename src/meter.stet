@@ -1,0 +1,110 @@
+// The broker's side of its talk with the helper: which command a request needs next, and what each
+// line that comes back means. It does no I/O, and keeps no time.
+import ./protocol { Answer, Command, Mode, Range, Settings }
+import ./turns { Request }
+
+pub type Fault = timed_out | helper_ended | garbled
+
+pub type Result = reading(Text) | refused(Text) | fault(Fault)
+
+// How a request ended.
+pub data Outcome { request: Request, result: Result }
+
+pub type Meter {
+  pub readonly job: Request? = none,
+  // The command whose answer is awaited. There's never more than one.
+  pub readonly asked: Command? = none,
+  // Whether it's known that the helper owes no answer but that one.
+  pub readonly is_in_step: Bool = false,
+  // What the helper has confirmed, or none if that's in doubt.
+  pub readonly mode: Mode? = none,
+  pub readonly range: Range? = none,
+  pub readonly last_token: Size = 0,
+  has_retried: Bool = false,
+}
+  // Until the helper is back in step, it's sent nothing but SYNC, and no setting is trusted.
+  claim if @asked is some(command) { @job is not none and (command is :sync(_)) != @is_in_step }
+  claim @is_in_step or (@mode is none and @range is none)
+
+  // READ is only sent once the request's own mode and range have been confirmed.
+  claim if @asked is some(:read) and @job is some(job) {
+    @mode == job.settings.mode and @range == job.settings.range
+  }
+
+pub fn Meter.new() -> Meter { Meter {} }
+
+pub fn Meter.settings(self) -> Settings? { Settings { mode: try @mode, range: try @range } }
+
+pub fn Meter.start(edit self, request: Request) {
+  require @job is none
+
+  @job = request
+  @has_retried = false
+}
+
+// Returns the command to send now, if there is one.
+pub fn Meter.next_command(edit self) -> Command? {
+  claim (result is not none) == old (@job is not none and @asked is none)
+
+  if @asked is not none { return none }
+  wanted = (try @job).settings
+  if not @is_in_step {
+    @last_token += 1
+    @asked = :sync(@last_token)
+  } else if @mode != wanted.mode {
+    // The range is set afresh too, so it doesn't matter what a change of mode does to it.
+    (@mode, @range) = (none, none)
+    @asked = :set_mode(wanted.mode)
+  } else if @range != wanted.range {
+    @range = none
+    @asked = :set_range(wanted.range)
+  } else {
+    @asked = :read
+  }
+
+  @asked
+}
+
+// Takes a line from the helper, which is none if it made no sense.
+pub fn Meter.hear(edit self, answer: Answer?) -> Outcome? {
+  if not @is_in_step {
+    // The helper answers in order, so all that's late comes before the echo of the latest token.
+    if answer is some(:synced(token)) and @asked == :sync(token) {
+      @asked = none
+      @is_in_step = true
+    }
+
+    return none
+  }
+
+  match (@asked, answer) {
+    (some(:set_mode(mode)), some(:ok)) => @mode = mode
+    (some(:set_range(range)), some(:ok)) => @range = range
+    (some(:read), some(:reading(value))) => return @finish(:reading(value))
+    (some(_), some(:error(reason))) => {
+      (@asked, @mode, @range) = (none, none, none)
+      return @finish(:refused(reason))
+    }
+    else => return @lose_step(:garbled)
+  }
+
+  @asked = none
+  none
+}
+
+// Stops trusting the helper until it has been resynchronized. That ends the request, so a READ is
+// never repeated. But if none of its own commands was under way, it gets one more try.
+pub fn Meter.lose_step(edit self, fault: Fault) -> Outcome? {
+  claim not @is_in_step and @asked is none
+
+  may_retry = @asked is none | some(:sync(_)) and not @has_retried
+  (@asked, @mode, @range) = (none, none, none)
+  @is_in_step = false
+  @has_retried = true
+  if may_retry { none } else { @finish(:fault(fault)) }
+}
+
+fn Meter.finish(edit self, take ending: Result) -> Outcome? {
+  @asked = none
+  Outcome { request: try @job.take(), result: ending }
+}
