@@ -26,6 +26,10 @@ pub type Meter {
   claim if @asked is some(command) { @job is not none and (command is :sync(_)) != @is_in_step }
   claim @is_in_step or (@mode is none and @range is none)
 
+  // A setting that's being changed isn't trusted either.
+  claim if @asked is some(:set_mode(_)) { @mode is none and @range is none }
+  claim if @asked is some(:set_range(_)) { @range is none }
+
   // READ is only sent once the request's own mode and range have been confirmed.
   claim if @asked is some(:read) and @job is some(job) {
     @mode == job.settings.mode and @range == job.settings.range
