@@ -1,15 +1,24 @@
 // Gives each script a meter of its own. It remembers their settings, and passes their readings to
 // the one real meter in turn. It does no I/O, and keeps no time.
 import ./meter { Fault, Meter, Outcome }
-import ./protocol { Answer, Command, Settings }
+import ./protocol { Answer, Command, Instruction, Settings }
 import ./turns { Request, ScriptId, Turns }
+
+const was_called_off = "the sequence was called off"
 
 pub type Broker {
   // What each connected script believes that the meter is set to.
   pub readonly settings: Map<ScriptId, Settings> = Map(),
   pub readonly turns: Turns,
   pub readonly meter: Meter = Meter.new(),
+  // The script whose sequence is under way.
+  pub readonly holder: ScriptId? = none,
+  // The scripts whose sequences were called off, and that have yet to send END.
+  called_off: Set<ScriptId> = Set(),
 }
+  // During a sequence, the meter works for nobody else.
+  claim if @holder is some(holder) and @meter.job is some(job) { job.script == holder }
+
   // Every request belongs to a connected script, and has that script's own settings.
   claim every each in @turns.waiting { @settings.get(each.request.script) == each.request.settings }
   claim if @meter.job is some(job) { @settings.get(job.script) == job.settings }
@@ -23,6 +32,7 @@ pub fn Broker.owes(self, script: ScriptId) -> Bool {
 
 pub fn Broker.join(edit self, script: ScriptId) {
   require not @settings.has(script)
+  claim @holder == old @holder
   claim @settings.get(script) == Settings {}
   claim every other: ScriptId {
     other == script or @settings.get(other) == old @settings.get(other)
@@ -33,50 +43,109 @@ pub fn Broker.join(edit self, script: ScriptId) {
 
 pub fn Broker.leave(edit self, script: ScriptId) {
   require not @owes(script)
+  claim @holder == if old @holder == script { none } else { old @holder }
   claim every other: ScriptId {
     other == script or @settings.get(other) == old @settings.get(other)
   }
 
+  if @holder == script { @holder = none }
+  @called_off.swap_remove(script)
   @settings.swap_remove(script)
 }
 
-// Takes a script's command. Returns its answer, or none if that has to wait for the meter.
-pub fn Broker.ask(edit self, script: ScriptId, command: Command) -> Answer? {
+// Takes a script's instruction. Returns its answer, or none if that has to wait for the meter.
+pub fn Broker.ask(edit self, script: ScriptId, instruction: Instruction) -> Answer? {
   require @settings.has(script), not @owes(script)
+  claim (result is none) == @owes(script)
 
   // A script's commands change its own settings, as they would a meter's, and nobody else's.
-  claim @settings.get(script) == (old @settings[script]).after(command)
+  claim @settings.get(script) == match instruction {
+    :command(command) => (old @settings[script]).after(command)
+    :begin | :end => old @settings[script]
+  }
+
   claim every other: ScriptId {
     other == script or @settings.get(other) == old @settings.get(other)
   }
 
-  claim (result is none) == @owes(script)
+  // Only its own END ends a script's sequence, and only that script gets round the queue.
+  claim @holder == if old @holder == script and instruction is :end { none } else { old @holder }
+  claim old @holder == script or @meter.job == old @meter.job
 
-  settings = @settings[script].after(command)
-  @settings[script] = settings
-  match command {
-    :set_mode(_) | :set_range(_) => :ok
-    :sync(token) => :synced(token)
-    :read => {
-      @turns.add(Request { script, settings })
-      none
+  settings = @settings[script]
+  match instruction {
+    :command(:sync(token)) => :synced(token)
+    :command(:read) => @ask_for_reading(Request { script, settings })
+    :command(change) => {
+      @settings[script] = settings.after(change)
+      :ok
     }
+    :begin => @begin(Request { script, settings, is_sequence: true })
+    :end => @end(script)
   }
 }
 
-// If the meter is free, gives it to the request whose turn is next.
-pub fn Broker.start_turn(edit self) {
+fn Broker.ask_for_reading(edit self, request: Request) -> Answer? {
+  proved require @settings.get(request.script) == request.settings
+
+  if @called_off.has(request.script) { return :error(was_called_off) }
+  if @holder == request.script { @meter.start(request) } else { @turns.add(request) }
+  none
+}
+
+fn Broker.begin(edit self, request: Request) -> Answer? {
+  proved require @settings.get(request.script) == request.settings
+
+  if @called_off.has(request.script) { return :error(was_called_off) }
+  if @holder == request.script { return :error("already in a sequence") }
+  @turns.add(request)
+  none
+}
+
+fn Broker.end(edit self, script: ScriptId) -> Answer {
+  if @holder == script {
+    @holder = none
+    return :ok
+  }
+
+  :error(if @called_off.swap_remove(script) { was_called_off } else { "not in a sequence" })
+}
+
+// Takes the meter from a script that has stalled in a sequence. It gets no more readings until it
+// sends END, so it can't mistake the pieces for an unbroken sequence.
+pub fn Broker.call_off_sequence(edit self) {
   claim identical(@settings, old @settings)
 
-  if @meter.job is not none { return }
-  if @turns.take_next(@meter.settings()) is some(request) { @meter.start(request) }
+  if @holder.take() is some(holder) { @called_off.add(holder) }
+}
+
+// If the meter is free, gives it to the request whose turn is next. If that begins a sequence,
+// returns its script, which is now owed an OK.
+pub fn Broker.start_turn(edit self) -> ScriptId? {
+  claim identical(@settings, old @settings)
+  claim if old @holder is not none { identical(self, old self) } else { @holder == result }
+
+  // The meter isn't left free while a request waits.
+  claim @holder is not none or @meter.job is not none or @turns.waiting.is_empty()
+
+  if @holder is not none or @meter.job is not none { return none }
+  request = try @turns.take_next(@meter.settings())
+  if request.is_sequence { @holder = request.script } else { @meter.start(request) }
+  @holder
 }
 
 // Returns the command to send to the helper now, if there is one.
-pub fn Broker.next_command(edit self) -> Command? { @meter.next_command() }
+pub fn Broker.next_command(edit self) -> Command? {
+  claim identical(@settings, old @settings) and @holder == old @holder
+  claim if result is not none and @holder is some(holder) { @meter.job?.script == holder }
+
+  @meter.next_command()
+}
 
 // Takes a line from the helper, which is none if it made no sense.
 pub fn Broker.hear(edit self, answer: Answer?) -> Outcome? {
+  claim identical(@settings, old @settings) and @holder == old @holder
+
   // An outcome is for the script whose request the meter had, under that script's settings.
   claim if result is some(outcome) {
     old @meter.job == outcome.request
@@ -86,4 +155,8 @@ pub fn Broker.hear(edit self, answer: Answer?) -> Outcome? {
   @meter.hear(answer)
 }
 
-pub fn Broker.lose_step(edit self, fault: Fault) -> Outcome? { @meter.lose_step(fault) }
+pub fn Broker.lose_step(edit self, fault: Fault) -> Outcome? {
+  claim identical(@settings, old @settings) and @holder == old @holder
+
+  @meter.lose_step(fault)
+}

@@ -17,6 +17,9 @@ pub data Settings { mode: Mode = :dcv, range: Range = :auto }
 
 pub type Command = set_mode(Mode) | set_range(Range) | read | sync(Int)
 
+// A script may send all that the helper takes, and BEGIN and END around a sequence.
+pub type Instruction = command(Command) | begin | end
+
 // A reading is passed on as the helper worded it.
 pub type Answer = ok | reading(Text) | synced(Int) | error(Text)
 
@@ -62,6 +65,12 @@ pub fn parse_command(line: [u8]) -> Command {
     ["SYNC", token] => :sync(token.to_int() else fail BadCommand.unknown_command)
     else => fail BadCommand.unknown_command
   }
+}
+
+pub fn parse_instruction(line: [u8]) -> Instruction {
+  if line.trim() == "BEGIN" { return :begin }
+  if line.trim() == "END" { return :end }
+  :command(parse_command(line))
 }
 
 fn range_named(word: Str) -> Range? { Range.all.first_where(range => range.word == word) }

@@ -4,7 +4,8 @@ import ./protocol { Settings }
 
 pub type ScriptId = distinct Int
 
-pub data Request { script: ScriptId, settings: Settings }
+// A request is for one reading, or for a whole sequence that begins with these settings.
+pub data Request { script: ScriptId, settings: Settings, is_sequence: Bool = false }
 
 // Tickets are numbered in the order that the requests came.
 pub data Waiting { request: Request, ticket: Size, times_overtaken: Size }
