@@ -1,3 +1,5 @@
+import random
+import ./protocol { Mode, Range }
 import ./simulator { Simulator }
 
 const ann = ScriptId(0)
@@ -95,4 +97,131 @@ test "a sequence that's called off gets only errors, up to and including its END
   }
 
   expect shop.say(ann, "READ") is none and shop.work() == [(ann, "4.998 dcv auto #2")]
+}
+
+// What a script has sent, kept from the spec's words alone. `asked_at` is the step at which it sent
+// the line that it's waiting on.
+data ModelScript {
+  id: ScriptId,
+  mode: Mode = :dcv,
+  range: Range = :auto,
+  asked_at: Int? = none,
+  times_overtaken: Int = 0,
+  is_in_sequence: Bool = false,
+}
+
+// Scripts that act at random, and a helper that's slow, loses commands and prints nonsense.
+type Chaos {
+  broker: Broker,
+  limit: Size,
+  rng: random.Rng,
+  scripts: List<ModelScript> = [],
+  next_id: Int = 0,
+  simulator: Simulator = Simulator.new(),
+  // The commands that the helper has yet to deal with, each with the step at which it was sent.
+  sent: Deque<(Command, Int)> = Deque(),
+  readings: Int = 0,
+}
+
+fn Chaos.new_script(edit self) -> ModelScript {
+  @next_id += 1
+  @broker.join(ScriptId(@next_id))
+  ModelScript { id: ScriptId(@next_id) }
+}
+
+fn Chaos.script_acts(edit self, step: Int) {
+  index = @rng.below(@scripts.size)
+  var script = @scripts[index]
+  if script.asked_at is not none { return }
+  match @rng.below(12) {
+    0 => {
+      (script.mode, script.range) = (Mode.all[@rng.below(2)], :auto)
+      expect @broker.ask(script.id, :command(:set_mode(script.mode))) == :ok
+    }
+    1 => {
+      script.range = Range.all[@rng.below(2)]
+      expect @broker.ask(script.id, :command(:set_range(script.range))) == :ok
+    }
+    2 | 3 if script.is_in_sequence => {
+      expect @broker.ask(script.id, :end) == :ok
+      script.is_in_sequence = false
+    }
+    2 => {
+      expect @broker.ask(script.id, :begin) is none
+      script.asked_at = step
+    }
+    4 => {
+      @broker.leave(script.id)
+      script = @new_script()
+    }
+    else => {
+      expect @broker.ask(script.id, :command(:read)) is none
+      script.asked_at = step
+    }
+  }
+
+  @scripts[index] = script
+}
+
+// Notes that a script got its answer, and returns it as it was just before.
+fn Chaos.answered(edit self, id: ScriptId) -> ModelScript {
+  index = @scripts.find_where(each => each.id == id) else panic("an answer for nobody")
+  script = @scripts[index]
+  asked_at = script.asked_at else panic("an answer that wasn't asked for")
+  for edit other in @scripts {
+    expect other.id == id or not other.is_in_sequence
+    if not script.is_in_sequence and other.asked_at is some(earlier) and earlier < asked_at {
+      other.times_overtaken += 1
+      expect other.times_overtaken <= @limit
+    }
+  }
+
+  @scripts[index] = ModelScript { ..script, asked_at: none, times_overtaken: 0 }
+  script
+}
+
+fn Chaos.helper_acts(edit self) {
+  (command, sent_at) = @sent.pop_front() else return
+  answer = @simulator.obey(command).0
+  heard = match @rng.below(20) {
+    0 => return
+    1 => @broker.hear(none)
+    2 => @broker.hear(:error("no"))
+    else => @broker.hear(answer)
+  }
+
+  outcome = heard else return
+  script = @answered(outcome.request.script)
+  if outcome.result is :reading(value) {
+    expect script.asked_at is some(asked_at) and asked_at <= sent_at
+    expect value.ends_with(" {script.mode.name} {script.range.word} #{@simulator.readings_taken}")
+    @readings += 1
+  }
+}
+
+fn Chaos.take_step(edit self, step: Int) {
+  match @rng.below(30) {
+    0 => if @broker.lose_step(:timed_out) is some(outcome) { _ = @answered(outcome.request.script) }
+    1..=14 => @script_acts(step)
+    else => @helper_acts()
+  }
+
+  if @broker.start_turn() is some(id) {
+    _ = @answered(id)
+    for edit script in @scripts { script.is_in_sequence = script.id == id }
+  }
+
+  if @broker.next_command() is some(command) { @sent.push_back((command, step)) }
+}
+
+test "five scripts at once keep to every rule, whatever the helper does" (seed: u32, spare: u8) {
+  limit = Int(spare) % 4
+  var chaos = Chaos { broker: Broker.new(limit), limit, rng: random.new(seed) }
+  for _ in 0..5 {
+    script = chaos.new_script()
+    chaos.scripts.push(script)
+  }
+
+  for step in 0..2000 { chaos.take_step(step) }
+  expect chaos.readings >= 20
 }
