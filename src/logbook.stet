@@ -1,0 +1,76 @@
+// The log of readings, which has one line of JSON for each.
+import io
+import json { Json }
+import ./meter { Fault, Outcome }
+import ./protocol { Answer }
+
+// How long to wait for another program that has locked the log.
+const lock_wait = 5s
+
+pub data Entry is Json {
+  time: Moment,
+  script: Text,
+  // This tells apart the scripts that had the same name, in one run of the broker.
+  connection: Int,
+  mode: Text,
+  range: Text,
+  reading: Text,
+  in_sequence: Bool,
+}
+
+pub type Logbook { path: Path }
+
+// Fails now if the log can't be written, and not at the first reading.
+pub fn Logbook.open(path: Path) -> Logbook {
+  io.append_lines(path, "", wait: lock_wait)
+  Logbook { path }
+}
+
+table explain(fault: Fault) -> Str {
+  :timed_out    => "the meter didn't answer in time"
+  :helper_ended => "the meter's helper isn't running"
+  :garbled      => "the meter's answer made no sense"
+}
+
+// Logs the outcome's reading, if it has one, and returns what to tell the script.
+pub fn Logbook.record(self, outcome: Outcome, script: Str, in_sequence: Bool) -> Answer {
+  // A reading is only handed on once it has been logged, with the settings of its request.
+  claim if result is :reading(value) {
+    outcome.result == :reading(value)
+      and any Logbook.append(_, entry) returned _ {
+        entry.reading == value
+          and entry.script == script
+          and entry.mode == outcome.request.settings.mode.name
+          and entry.range == outcome.request.settings.range.word
+      }
+  }
+
+  reading = match outcome.result {
+    :reading(value) => value
+    :refused(reason) => return :error(reason)
+    :fault(fault) => return :error(explain(fault))
+  }
+
+  request = outcome.request
+  @append(Entry {
+    time: Clock.now(),
+    script,
+    connection: Int(request.script),
+    mode: request.settings.mode.name,
+    range: request.settings.range.word,
+    reading,
+    in_sequence,
+  }) catch e {
+    Log.line("can't write the log: {e}")
+    return :error("the reading couldn't be logged")
+  }
+
+  :reading(reading)
+}
+
+// The line is on the disk when this returns.
+fn Logbook.append(self, entry: Entry) {
+  claim if succeeds { io.append_lines returned _ }
+
+  io.append_lines(@path, "{json.encode(entry)}\n", wait: lock_wait)
+}
