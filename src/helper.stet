@@ -1,0 +1,71 @@
+// The helper's process. It's started when there's a command for it and it isn't running.
+import error
+import exec
+import net
+import ./inflow { Inflow }
+import ./protocol { Answer, Command }
+
+// How long the helper has to let go of the meter, between SIGTERM and SIGKILL.
+pub const grace = 1s
+
+type Running { child: exec.Child, input: net.ConnId, output: net.ConnId, lines: Inflow }
+
+pub type Helper { command: exec.Command, running: Running? = none }
+
+// `said` holds none for a line that isn't an answer.
+pub type News = said(Answer?) | ended
+
+// Fails if the program can't be started.
+pub fn Helper.start(command: exec.Command) -> Helper {
+  Helper { command, running: launch(command) }
+}
+
+fn launch(command: exec.Command) -> Running {
+  // As a tree, a helper that's a script leaves nothing behind that might still use the meter.
+  options = exec.Start { input: :pipe, output: :pipe, error: :inherit, group: :tree(0s) }
+  child = match exec.start(command, options) {
+    :started(started) => started
+    :not_runnable => fail error.other("can't start the helper: it isn't a program")
+    :failed(cause) => fail error.other("can't start the helper: {cause}")
+  }
+
+  input = Exec.stream(child, :input) else panic("the input is a pipe")
+  output = Exec.stream(child, :output) else panic("the output is a pipe")
+  Running { child, input, output, lines: Inflow.new() }
+}
+
+// Fails if the helper can't be started, or has stopped taking commands.
+pub fn Helper.send(edit self, command: Command) {
+  if @running is none { @running = launch(@command) }
+  some(running) = @running else panic("it was just started")
+  line = command.line()
+  if Net.write_some(running.input, line) is :sent(count) and count == line.size { return }
+  @stop()
+  fail error.other("the helper isn't taking commands")
+}
+
+// The pipe to wait on for more news.
+pub fn Helper.output(self) -> net.ConnId? { @running?.output }
+
+// Returns what the helper has done since the last call, without waiting for more.
+pub fn Helper.news(edit self) -> List<News> {
+  var news = List<News>()
+  if edit @running is some(running) {
+    running.lines.fill(running.output)
+    while running.lines.next() is some(line) {
+      news.push(:said(if line is :whole(bytes) { protocol.parse_answer(bytes) } else { none }))
+    }
+
+    if running.lines.state is :ended {
+      @stop()
+      news.push(:ended)
+    }
+  }
+
+  news
+}
+
+// Waits until it's gone, so that two helpers never have the meter at once.
+pub fn Helper.stop(edit self) {
+  if @running.take() is some(running) { _ = exec.stop(running.child, :term, grace) }
+}
