@@ -1,22 +1,54 @@
+// benchmeter serve --pipes FOLDER --log FILE --helper PROGRAM [OPTIONS] [-- ARGUMENT...]
 // benchmeter simulate [OPTIONS]
 import cli
+import exec
 import io
+import sockets
+import ./server
 import ./simulator
 
 // Lets several test scripts share one bench meter.
 type Benchmeter =
-  | simulate(simulator.Options)  // act as the helper of a simulated meter
+  | serve(helper_arguments: List<Text>, Serve)  // run the broker
+  | simulate(simulator.Options)                 // act as the helper of a simulated meter
+
+data Serve {
+  pipes: cli.File,          // where scripts make their pipes
+  log: cli.File,            // where to add each reading
+  helper: cli.Setting,      // the program that talks to the meter
+  max_overtakes: Size = 3,  // how many later requests may go before a waiting one
+  timeout: TimeLimit = 5s,  // how long the helper has for each answer
+}
+
+type TimeLimit = Duration where it > 0s, "has to be longer than 0s"
 
 Benchmeter is cli.Cli
+Serve is cli.Cli { pipes as "--pipes FOLDER", helper as "--helper PROGRAM" }
 
-fn run(command: Benchmeter) {
-  match command {
-    :simulate(options) => simulator.run(options)
-  }
+fn report(problem: LogLine) -> u8 { io.report(1, "benchmeter: {problem}") }
+
+// Runs the work until a signal cancels it, and then ends by that signal, as shells expect.
+fn until_signal(work: fn() -> u8) -> u8 {
+  (exit_code, received) = sockets.until_signal([:int, :term, :hup], 10s, work)
+  if received is some(signal) { Signals.exit_with_signal(signal) }
+  exit_code
 }
 
 fn main() -> u8 {
   command = cli.read<Benchmeter>("benchmeter") catch e { return cli.report(e) }
-  run(command) catch e { return io.report(1, "benchmeter: {e}") }
-  0
+  match command {
+    :serve(arguments, serve) => until_signal(() => {
+      helper = exec.any_program(serve.helper.setting(), arguments)
+      options = server.Options { max_overtakes: serve.max_overtakes, timeout: serve.timeout }
+      server.run(serve.pipes.path(), serve.log.path(), helper, options) catch e {
+        return report("{e}")
+      }
+
+      0
+    })
+    :simulate(options) => {
+      simulator.run(options) catch e { return report("{e}") }
+      0
+    }
+  }
 }

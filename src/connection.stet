@@ -1,0 +1,67 @@
+// One script's pair of pipes. Its next line isn't taken until its last answer has been written, so
+// a script that doesn't read its answers holds up only itself.
+import net
+import ./inflow { Inflow, Line }
+import ./protocol { Answer }
+
+type State = listening | owes_answer | writing(List<u8>) | unheard
+
+pub type Connection {
+  pub readonly name: Text,
+  input: net.Conn,
+  output: net.Conn,
+  lines: Inflow = Inflow.new(),
+  state: State = :listening,
+}
+
+pub fn Connection.new(name: Str, take input: net.Conn, take output: net.Conn) -> Connection {
+  Connection { name, input, output }
+}
+
+// Writes and reads what it can without waiting.
+pub fn Connection.exchange(edit self) {
+  @flush()
+  if @state is :listening { @lines.fill(@input) }
+}
+
+// Each line that this returns has to be given one answer.
+pub fn Connection.next_line(edit self) -> Line? {
+  if @state is not :listening { return none }
+  line = try @lines.next()
+  @state = :owes_answer
+  line
+}
+
+pub fn Connection.answer(edit self, answer: Answer) {
+  require @state is :owes_answer
+
+  @state = :writing(answer.line().into_bytes())
+  @flush()
+}
+
+fn Connection.flush(edit self) {
+  :writing(unsent) = @state else return
+  @state = match Net.write_some(@output, unsent) {
+    :sent(count) => if count == unsent.size { :listening } else { :writing(copy unsent[count..]) }
+    :closed => :unheard
+    :secured => panic("a pipe has no TLS")
+  }
+}
+
+// Whether the script has had an answer to its last line, or has closed the pipe for its answers.
+pub fn Connection.is_over(self) -> Bool {
+  @state is :unheard or (@state is :listening and @lines.state is :ended)
+}
+
+// Whether there's something to do that no pipe will report.
+pub fn Connection.has_work(self) -> Bool {
+  @is_over() or (@state is :listening and @lines.state is :fed)
+}
+
+pub fn Connection.awaited_input(self) -> net.ConnId? {
+  if @state is :listening { @input.id() } else { none }
+}
+
+pub fn Connection.awaited_output(self) -> net.ConnId? {
+  if @state is :writing(_) { @output.id() } else { none }
+}

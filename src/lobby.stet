@@ -1,0 +1,100 @@
+// The folder where scripts arrive. A script makes the named pipes NAME.in and NAME.out there, and
+// opens them in that order. Once the broker has both open, it removes their names. So no two
+// scripts ever share a pipe, and an answer that one left unread can't reach the next.
+import error
+import exec
+import file_watch
+import io
+import net
+import system
+import ./connection { Connection }
+
+// Linux reports a new pipe, but not that someone has opened it. So the folder is looked at soon
+// after a change, and then less and less often.
+const shortest_pause = 1ms
+const longest_pause = 250ms
+
+pub type Lobby {
+  folder: Path,
+  _lock: io.Lock,
+  watch: file_watch.TreeWatch,
+  pub readonly next_look: MonotonicTime = MonotonicTime.distant_past(),
+  pause: Duration = shortest_pause,
+  // What went wrong at the last look, so that it isn't reported again at each one.
+  problems: Set<Text> = Set(),
+}
+
+pub fn Lobby.open(folder: Path) -> Lobby {
+  io.make_private_folders(folder)
+  lock = io.lock("{folder}/lock", 0s) catch io.Error { reason: :busy, .. } {
+    fail error.other("another broker is using {folder.display()}")
+  }
+
+  Lobby { folder, _lock: lock, watch: file_watch.watch_tree(folder, []) }
+}
+
+// Waits until there may be a new pipe, or the task is canceled.
+pub fn Lobby.wait(edit self) {
+  while @watch.next() is some(changes) {
+    if changes.any(change => change.kind is :watch_ended) { fail io.error(@folder, :missing) }
+    if changes.any(change => change.kind is :created | :moved_here | :events_lost) {
+      (@next_look, @pause) = (MonotonicTime.distant_past(), shortest_pause)
+      return
+    }
+  }
+}
+
+// Returns the scripts that have arrived, if it's time to look.
+pub fn Lobby.arrivals(edit self) -> List<Connection> {
+  if Clock.monotonic() < @next_look { return [] }
+  var arrived = List<Connection>(), problems = Set<Text>()
+
+  // A failure, such as a lack of file descriptors, mustn't stop the scripts that are under way.
+  names = io.list_names(@folder) catch e {
+    problems.add("{e}")
+    []
+  }
+
+  for file_name in names {
+    name = file_name.strip_suffix(".in") else continue
+    admitted = @admit(name) catch e {
+      problems.add("{e}")
+      none
+    }
+
+    if take admitted is some(connection) { arrived.push(connection) }
+  }
+
+  for problem in problems.difference(@problems) {
+    Log.line("can't admit a script: {system.unquoted_line(problem)}")
+  }
+
+  @problems = problems
+  @next_look = Clock.monotonic() + @pause
+  @pause = min(@pause * 2, longest_pause)
+  arrived
+}
+
+// Opening NAME.in lets the script go on to open NAME.out, which a later look then finds. Nothing is
+// held in between, so the pipes of a script that died are just passed over.
+fn Lobby.admit(self, name: Str) -> Connection? {
+  input_path: Path = "{@folder}/{name}.in"
+  output_path: Path = "{@folder}/{name}.out"
+  if not is_pipe(input_path) or not is_pipe(output_path) { return none }
+  input = try open_pipe(input_path, :reads)
+  output = try open_pipe(output_path, :writes)
+  io.remove(input_path, durable: false)
+  io.remove(output_path, durable: false)
+  Connection.new(name, input, output)
+}
+
+fn is_pipe(path: Path) -> Bool { io.stat_no_follow(path)?.kind == :pipe }
+
+// Returns none if the pipe is gone, or is to be written and has no reader yet.
+fn open_pipe(path: Path, direction: exec.Direction) -> net.Conn? {
+  match Exec.open_stream(path, direction) {
+    :ok(pipe) => pipe
+    :failed(:closed | :missing) => none
+    :failed(reason) => fail io.error(path, reason)
+  }
+}

@@ -1,0 +1,156 @@
+// The event loop, which joins the broker's rules to the pipes, the helper, the log and the clock.
+import exec
+import net
+import system
+import tasks
+import ./broker { Broker }
+import ./connection { Connection }
+import ./helper { Helper }
+import ./inflow { Line }
+import ./lobby { Lobby }
+import ./logbook { Logbook }
+import ./meter { Fault, Outcome }
+import ./protocol { Answer }
+import ./turns { ScriptId }
+
+pub data Options { max_overtakes: Size, timeout: Duration }
+
+type Server {
+  options: Options,
+  lobby: Lobby,
+  logbook: Logbook,
+  helper: Helper,
+  broker: Broker,
+  scripts: Map<ScriptId, Connection> = Map(),
+  scripts_seen: Size = 0,
+  last_command_at: MonotonicTime = MonotonicTime.distant_past(),
+}
+
+// Serves scripts until the task is canceled.
+pub fn run(pipes: Path, log: Path, helper_command: exec.Command, options: Options) {
+  var server = Server {
+    options,
+    lobby: Lobby.open(pipes),
+    logbook: Logbook.open(log),
+    helper: Helper.start(helper_command),
+    broker: Broker.new(options.max_overtakes),
+  }
+
+  Log.line("ready for scripts in {pipes.display()}")
+  server.serve() catch e {
+    server.helper.stop()
+    fail e
+  }
+
+  server.helper.stop()
+}
+
+fn Server.serve(edit self) {
+  while tasks.yield_now() {
+    @admit_scripts()
+    @hear_helper()
+    for id in @scripts.keys() { @hear_script(id) }
+    @use_meter()
+    @wait()
+  }
+}
+
+fn Server.admit_scripts(edit self) {
+  for connection in take @lobby.arrivals() {
+    @scripts_seen += 1
+    @broker.join(ScriptId(@scripts_seen))
+    @scripts[ScriptId(@scripts_seen)] = connection
+  }
+}
+
+fn Server.hear_helper(edit self) {
+  for news in @helper.news() {
+    :said(answer) = news else {
+      Log.line("the helper has ended")
+      @lose_step(:helper_ended)
+      continue
+    }
+
+    if answer is some(:reading(value)) and @broker.meter.asked is not some(:read) {
+      Log.line("dropped a reading that was late or wasn't asked for: {value}")
+    }
+
+    if @broker.hear(answer) is some(outcome) { @deliver(outcome) }
+  }
+
+  if @answer_deadline() is some(deadline) and Clock.monotonic() >= deadline {
+    if @broker.meter.asked is some(:sync(_)) {
+      Log.line("the helper doesn't answer SYNC, so it's being stopped")
+      @helper.stop()
+    }
+
+    @lose_step(:timed_out)
+  }
+}
+
+fn Server.answer_deadline(self) -> MonotonicTime? {
+  if @broker.meter.asked is none { none } else { @last_command_at + @options.timeout }
+}
+
+fn Server.lose_step(edit self, fault: Fault) {
+  if @broker.lose_step(fault) is some(outcome) { @deliver(outcome) }
+}
+
+fn Server.deliver(edit self, outcome: Outcome) {
+  id = outcome.request.script
+  name = @scripts[id].name
+
+  // A reading that has been taken is logged even if a signal is stopping the broker.
+  answer = as_cleanup(() => @logbook.record(outcome, name, in_sequence: @broker.holder == id))
+  if answer is :error(reason) { Log.line("no reading for {name}: {reason}") }
+  @answer(id, answer)
+}
+
+fn Server.answer(edit self, id: ScriptId, answer: Answer) { @scripts[id].answer(answer) }
+
+fn Server.hear_script(edit self, id: ScriptId) {
+  @scripts[id].exchange()
+  while @scripts[id].next_line() is some(line) {
+    if @ask(id, line) is some(answer) { @answer(id, answer) }
+  }
+
+  if @scripts[id].is_over() {
+    @broker.leave(id)
+    _ = @scripts.swap_remove(id)
+  }
+}
+
+fn Server.ask(edit self, id: ScriptId, line: Line) -> Answer? {
+  :whole(bytes) = line else return :error("the line is too long")
+  instruction = protocol.parse_instruction(bytes) catch problem { return :error(problem.message) }
+  @broker.ask(id, instruction)
+}
+
+// Goes on until the helper has a command to answer, or there's none to give it.
+fn Server.use_meter(edit self) {
+  while not tasks.is_canceled() {
+    if @broker.start_turn() is some(holder) { @answer(holder, :ok) }
+    command = @broker.next_command() else return
+    @helper.send(command) catch e {
+      Log.line("{e}")
+      @lose_step(:helper_ended)
+      continue
+    }
+
+    @last_command_at = Clock.monotonic()
+  }
+}
+
+// Waits until a pipe is ready, a script may have arrived or a time limit has run out.
+fn Server.wait(edit self) {
+  if @scripts.any((_, script) => script.has_work()) { return }
+  var to_read = @scripts.filter_map((_, script) => script.awaited_input())
+  if @helper.output() is some(output) { to_read.push(output) }
+  to_write = @scripts.filter_map((_, script) => script.awaited_output())
+
+  until = min(@lobby.next_look, @answer_deadline() else MonotonicTime.distant_future())
+  tasks.limit_waits(
+    until - Clock.monotonic(),
+    () => tasks.cancel_when(() => @lobby.wait(), () => { _ = Net.wait_for_any(to_read, to_write) }),
+  )
+}
