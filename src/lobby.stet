@@ -26,7 +26,9 @@ pub type Lobby {
 
 pub fn Lobby.open(folder: Path) -> Lobby {
   io.make_private_folders(folder)
-  lock = io.lock("{folder}/lock", 0s) catch io.Error { reason: :busy, .. } {
+
+  // A broker that has just been killed keeps its lock for a few milliseconds.
+  lock = io.lock("{folder}/lock", 1s) catch io.Error { reason: :busy, .. } {
     fail error.other("another broker is using {folder.display()}")
   }
 

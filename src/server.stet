@@ -115,6 +115,7 @@ fn Server.hear_script(edit self, id: ScriptId) {
   }
 
   if @scripts[id].is_over() {
+    // allow(slow-guard): the queue has at most one request for each script.
     @broker.leave(id)
     _ = @scripts.swap_remove(id)
   }
@@ -123,6 +124,8 @@ fn Server.hear_script(edit self, id: ScriptId) {
 fn Server.ask(edit self, id: ScriptId, line: Line) -> Answer? {
   :whole(bytes) = line else return :error("the line is too long")
   instruction = protocol.parse_instruction(bytes) catch problem { return :error(problem.message) }
+
+  // allow(slow-guard): the queue has at most one request for each script.
   @broker.ask(id, instruction)
 }
 
