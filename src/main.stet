@@ -13,11 +13,12 @@ type Benchmeter =
   | simulate(simulator.Options)                 // act as the helper of a simulated meter
 
 data Serve {
-  pipes: cli.File,          // where scripts make their pipes
-  log: cli.File,            // where to add each reading
-  helper: cli.Setting,      // the program that talks to the meter
-  max_overtakes: Size = 3,  // how many later requests may go before a waiting one
-  timeout: TimeLimit = 5s,  // how long the helper has for each answer
+  pipes: cli.File,            // where scripts make their pipes
+  log: cli.File,              // where to add each reading
+  helper: cli.Setting,        // the program that talks to the meter
+  max_overtakes: Size = 3,    // how many later requests may go before a waiting one
+  timeout: TimeLimit = 5s,    // how long the helper has for each answer
+  max_idle: TimeLimit = 10m,  // how long a script may be silent in a sequence
 }
 
 type TimeLimit = Duration where it > 0s, "has to be longer than 0s"
@@ -39,7 +40,12 @@ fn main() -> u8 {
   match command {
     :serve(arguments, serve) => until_signal(() => {
       helper = exec.any_program(serve.helper.setting(), arguments)
-      options = server.Options { max_overtakes: serve.max_overtakes, timeout: serve.timeout }
+      options = server.Options {
+        max_overtakes: serve.max_overtakes,
+        timeout: serve.timeout,
+        max_idle: serve.max_idle,
+      }
+
       server.run(serve.pipes.path(), serve.log.path(), helper, options) catch e {
         return report("{e}")
       }

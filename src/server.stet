@@ -13,7 +13,7 @@ import ./meter { Fault, Outcome }
 import ./protocol { Answer }
 import ./turns { ScriptId }
 
-pub data Options { max_overtakes: Size, timeout: Duration }
+pub data Options { max_overtakes: Size, timeout: Duration, max_idle: Duration }
 
 type Server {
   options: Options,
@@ -24,6 +24,7 @@ type Server {
   scripts: Map<ScriptId, Connection> = Map(),
   scripts_seen: Size = 0,
   last_command_at: MonotonicTime = MonotonicTime.distant_past(),
+  holder_answered_at: MonotonicTime = MonotonicTime.distant_past(),
 }
 
 // Serves scripts until the task is canceled.
@@ -50,6 +51,7 @@ fn Server.serve(edit self) {
     @admit_scripts()
     @hear_helper()
     for id in @scripts.keys() { @hear_script(id) }
+    @end_idle_sequence()
     @use_meter()
     @wait()
   }
@@ -106,7 +108,10 @@ fn Server.deliver(edit self, outcome: Outcome) {
   @answer(id, answer)
 }
 
-fn Server.answer(edit self, id: ScriptId, answer: Answer) { @scripts[id].answer(answer) }
+fn Server.answer(edit self, id: ScriptId, answer: Answer) {
+  @scripts[id].answer(answer)
+  if @broker.holder == id { @holder_answered_at = Clock.monotonic() }
+}
 
 fn Server.hear_script(edit self, id: ScriptId) {
   @scripts[id].exchange()
@@ -127,6 +132,20 @@ fn Server.ask(edit self, id: ScriptId, line: Line) -> Answer? {
 
   // allow(slow-guard): the queue has at most one request for each script.
   @broker.ask(id, instruction)
+}
+
+// A script isn't idle while it's waiting for the meter.
+fn Server.idle_deadline(self) -> MonotonicTime? {
+  if @broker.holder is none or @broker.meter.job is not none { return none }
+  @holder_answered_at + @options.max_idle
+}
+
+fn Server.end_idle_sequence(edit self) {
+  holder = @broker.holder else return
+  if @idle_deadline() is some(deadline) and Clock.monotonic() >= deadline {
+    Log.line("{@scripts[holder].name} was idle for too long, so its sequence was called off")
+    @broker.call_off_sequence()
+  }
 }
 
 // Goes on until the helper has a command to answer, or there's none to give it.
@@ -151,7 +170,11 @@ fn Server.wait(edit self) {
   if @helper.output() is some(output) { to_read.push(output) }
   to_write = @scripts.filter_map((_, script) => script.awaited_output())
 
-  until = min(@lobby.next_look, @answer_deadline() else MonotonicTime.distant_future())
+  var until = @lobby.next_look
+  for deadline in [@answer_deadline(), @idle_deadline()] {
+    until = min(until, deadline else continue)
+  }
+
   tasks.limit_waits(
     until - Clock.monotonic(),
     () => tasks.cancel_when(() => @lobby.wait(), () => { _ = Net.wait_for_any(to_read, to_write) }),
