@@ -13,7 +13,7 @@ import ./meter { Fault, Outcome }
 import ./protocol { Answer }
 import ./turns { ScriptId }
 
-pub data Options { max_overtakes: Size, timeout: Duration, max_idle: Duration }
+pub data Options { max_overtakes: Size, timeout: Duration, max_idle: Duration, linger: Duration }
 
 type Server {
   options: Options,
@@ -25,6 +25,7 @@ type Server {
   scripts_seen: Size = 0,
   last_command_at: MonotonicTime = MonotonicTime.distant_past(),
   holder_answered_at: MonotonicTime = MonotonicTime.distant_past(),
+  last_outcome_at: MonotonicTime = MonotonicTime.distant_past(),
 }
 
 // Serves scripts until the task is canceled.
@@ -106,6 +107,7 @@ fn Server.deliver(edit self, outcome: Outcome) {
   answer = as_cleanup(() => @logbook.record(outcome, name, in_sequence: @broker.holder == id))
   if answer is :error(reason) { Log.line("no reading for {name}: {reason}") }
   @answer(id, answer)
+  @last_outcome_at = Clock.monotonic()
 }
 
 fn Server.answer(edit self, id: ScriptId, answer: Answer) {
@@ -148,9 +150,18 @@ fn Server.end_idle_sequence(edit self) {
   }
 }
 
+// A script can only ask for its next reading once it has the last. So before a switch, the meter is
+// kept free for a moment, or two scripts that differ would have it switch for every reading.
+fn Server.linger_deadline(self) -> MonotonicTime? {
+  if @broker.holder is not none or @broker.meter.job is not none { return none }
+  if not @broker.turns.could_save_switch(try @broker.meter.settings()) { return none }
+  @last_outcome_at + @options.linger
+}
+
 // Goes on until the helper has a command to answer, or there's none to give it.
 fn Server.use_meter(edit self) {
   while not tasks.is_canceled() {
+    if @linger_deadline() is some(deadline) and Clock.monotonic() < deadline { return }
     if @broker.start_turn() is some(holder) { @answer(holder, :ok) }
     command = @broker.next_command() else return
     @helper.send(command) catch e {
@@ -171,7 +182,7 @@ fn Server.wait(edit self) {
   to_write = @scripts.filter_map((_, script) => script.awaited_output())
 
   var until = @lobby.next_look
-  for deadline in [@answer_deadline(), @idle_deadline()] {
+  for deadline in [@answer_deadline(), @idle_deadline(), @linger_deadline()] {
     until = min(until, deadline else continue)
   }
 

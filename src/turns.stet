@@ -68,6 +68,14 @@ pub fn Turns.take_next(edit self, current: Settings?) -> Request? {
   chosen.request
 }
 
+// Whether the next turn needs the meter to be switched, though a request for its current settings
+// could still go first if one came now.
+pub fn Turns.could_save_switch(self, current: Settings) -> Bool {
+  not @waiting.is_empty() and @waiting.all(each => {
+    each.request.settings != current and each.times_overtaken < @max_overtakes
+  })
+}
+
 fn Turns.choose(self, current: Settings?) -> Size? {
   // Nothing behind a request that has reached the limit may go before it.
   blocker = @waiting.find_where(each => each.times_overtaken >= @max_overtakes)

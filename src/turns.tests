@@ -31,6 +31,17 @@ test order_served {
   "a c b a a a", 2 => "034125"
 }
 
+test "a switch can only be saved if it's due, and may still be put off" {
+  var turns = Turns.new(1)
+  current = Letter.a.settings
+  expect not turns.could_save_switch(current)
+  turns.add(Request { script: ScriptId(0), settings: Letter.b.settings })
+  expect turns.could_save_switch(current)
+  turns.add(Request { script: ScriptId(1), settings: current })
+  expect not turns.could_save_switch(current)
+  expect turns.take_next(current)?.script == ScriptId(1) and not turns.could_save_switch(current)
+}
+
 type Step = add(Letter) | serve
 type Limit = Int where 0 <= it <= 3
 
