@@ -1,15 +1,19 @@
 // benchmeter serve --pipes FOLDER --log FILE --helper PROGRAM [OPTIONS] [-- ARGUMENT...]
+// benchmeter connect --pipes FOLDER NAME
 // benchmeter simulate [OPTIONS]
 import cli
 import exec
 import io
 import sockets
+import tasks
+import ./client
 import ./server
 import ./simulator
 
 // Lets several test scripts share one bench meter.
 type Benchmeter =
   | serve(helper_arguments: List<Text>, Serve)  // run the broker
+  | connect(name: Text, Connect)                // talk to the broker on standard input and output
   | simulate(simulator.Options)                 // act as the helper of a simulated meter
 
 data Serve {
@@ -22,11 +26,16 @@ data Serve {
   linger: Linger = 20ms,      // how long to wait for a request that would save a switch
 }
 
+data Connect {
+  pipes: cli.File,  // the broker's folder
+}
+
 type TimeLimit = Duration where it > 0s, "has to be longer than 0s"
 type Linger = Duration where it >= 0s, "can't be negative"
 
 Benchmeter is cli.Cli
 Serve is cli.Cli { pipes as "--pipes FOLDER", helper as "--helper PROGRAM" }
+Connect is cli.Cli { pipes as "--pipes FOLDER" }
 
 fn report(problem: LogLine) -> u8 { io.report(1, "benchmeter: {problem}") }
 
@@ -51,6 +60,13 @@ fn main() -> u8 {
 
       server.run(serve.pipes.path(), serve.log.path(), helper, options) catch e {
         return report("{e}")
+      }
+
+      0
+    })
+    :connect(name, connect) => until_signal(() => {
+      client.run(connect.pipes.path(), name) catch e {
+        if not tasks.is_canceled() { return report("{e}") }
       }
 
       0

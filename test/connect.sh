@@ -1,0 +1,35 @@
+#!/bin/sh
+# A script can't tell `connect` from a helper of its own.
+set -eu
+. "$(dirname "$0")/common.sh"
+
+# With no broker, it gives up and leaves no pipes.
+mkdir empty
+"$PROGRAM" connect --pipes empty ecg < /dev/null 2> alone.err &
+alone=$!
+
+start_broker --helper "$PROGRAM" -- simulate --switch-time 0s --read-time 0s
+printf 'READ\nRANGE 2\nREAD\nMODE ohms\nREAD\nRANGE 9\nSYNC 4\nwhat\n' > commands
+"$PROGRAM" simulate --switch-time 0s < commands > direct
+"$PROGRAM" connect --pipes bench ecg < commands > shared
+diff direct shared
+grep -q '"script":"ecg-[0-9]*"' readings
+"$PROGRAM" connect --pipes bench silent < /dev/null
+
+# Far more than a pipe holds, in both directions.
+seq 100000 | sed 's/^/SYNC /' > commands
+"$PROGRAM" connect --pipes bench flood < commands | cmp - commands
+
+# It answers each line as it comes, and fails if the broker goes.
+mkfifo to from
+"$PROGRAM" connect --pipes bench ecg < to > from 2> left.err &
+left=$!
+exec 3> to 4< from
+ask 3 READ "READING 4.998 dcv auto #4"
+stop_broker
+if wait $left; then fail "it didn't notice that the broker had gone"; fi
+grep -q "the connection ended" left.err
+
+if wait $alone; then fail "it connected to nobody"; fi
+grep -q "no broker" alone.err
+[ -z "$(ls empty)" ] || fail "pipes were left behind"
