@@ -1,0 +1,96 @@
+#!/usr/bin/env python3
+"""Many scripts use the broker at once, while some readings are late and two scripts misbehave."""
+import json
+import os
+import random
+import subprocess
+import sys
+import threading
+from concurrent.futures import ThreadPoolExecutor
+
+PROGRAM = os.environ["PROGRAM"]
+SCRIPTS = 100
+ROUNDS = 10
+LATE_EVERY = 400
+TIMED_OUT = "ERROR the meter didn't answer in time"
+
+
+class Script:
+    def __init__(self, name):
+        os.mkfifo(f"bench/{name}.in")
+        os.mkfifo(f"bench/{name}.out")
+        self.commands = open(f"bench/{name}.in", "wb", buffering=0)
+        self.answers = open(f"bench/{name}.out")
+
+    def ask(self, line):
+        self.commands.write(f"{line}\n".encode())
+        return self.answers.readline().rstrip("\n")
+
+
+def measure(number):
+    """Returns the log entries that this script's readings should have, and its timeouts."""
+    name, rng = f"script{number}", random.Random(number)
+    script, entries, timeouts = Script(name), [], 0
+    for _ in range(ROUNDS):
+        mode, scale = rng.choice(["dcv", "aca", "ohms"]), rng.choice(["auto", "2", "200"])
+        assert script.ask(f"MODE {mode}") == "OK" and script.ask(f"RANGE {scale}") == "OK"
+        in_sequence = rng.random() < 0.3
+        if in_sequence:
+            assert script.ask("BEGIN") == "OK"
+
+        # The simulated meter numbers its readings, so a gap in a sequence would show.
+        first_serials = set()
+        for position in range(3 if in_sequence else 1):
+            answer = script.ask("READ")
+            if answer == TIMED_OUT:
+                timeouts += 1
+                continue
+            word, _, read_mode, read_scale, serial = answer.split()
+            assert (word, read_mode, read_scale) == ("READING", mode, scale), answer
+            assert int(serial[1:]) % LATE_EVERY != 0, f"a late reading got through: {answer}"
+            first_serials.add(int(serial[1:]) - position)
+            entries.append((name, mode, scale, answer.removeprefix("READING "), in_sequence))
+
+        assert len(first_serials) <= 1, "a sequence was broken"
+        if in_sequence:
+            assert script.ask("END") == "OK"
+    return entries, timeouts
+
+
+def flood(script, line):
+    """Writes until the broker has gone, and never reads an answer."""
+    try:
+        while True:
+            script.commands.write(line * 1000)
+    except BrokenPipeError:
+        pass
+
+
+broker = subprocess.Popen(
+    [PROGRAM, "serve", "--pipes", "bench", "--log", "readings", "--timeout", "2s", "--linger", "1ms"]
+    + ["--helper", PROGRAM, "--", "simulate", "--switch-time", "0s", "--read-time", "0s"]
+    + ["--late-every", str(LATE_EVERY), "--late-by", "2500ms"],
+    stderr=subprocess.PIPE,
+)
+watchdog = threading.Timer(120, broker.kill)
+watchdog.start()
+try:
+    assert b"ready" in broker.stderr.readline()
+    for name, line in [("deaf", b"SYNC 1\n"), ("endless", b"x")]:
+        threading.Thread(target=flood, args=(Script(name), line), daemon=True).start()
+    with ThreadPoolExecutor(SCRIPTS) as pool:
+        results = list(pool.map(measure, range(SCRIPTS)))
+finally:
+    watchdog.cancel()
+    broker.terminate()
+    sys.stderr.buffer.write(broker.communicate()[1])
+
+received = [entry for entries, _ in results for entry in entries]
+timeouts = sum(count for _, count in results)
+fields = ["script", "mode", "range", "reading", "in_sequence"]
+with open("readings") as log:
+    logged = [tuple(json.loads(line)[field] for field in fields) for line in log]
+
+assert sorted(logged) == sorted(received), "the log differs from what the scripts received"
+assert len({entry[3] for entry in received}) == len(received), "a reading went to two scripts"
+assert timeouts == (len(received) + timeouts) // LATE_EVERY > 0, f"{timeouts} timeouts"
