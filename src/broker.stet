@@ -23,7 +23,13 @@ pub type Broker {
   claim every each in @turns.waiting { @settings.get(each.request.script) == each.request.settings }
   claim if @meter.job is some(job) { @settings.get(job.script) == job.settings }
 
-pub fn Broker.new(max_overtakes: Size) -> Broker { Broker { turns: Turns.new(max_overtakes) } }
+  claim every method { @turns.max_overtakes == old @turns.max_overtakes }
+
+pub fn Broker.new(max_overtakes: Size) -> Broker {
+  claim result.turns.max_overtakes == max_overtakes
+
+  Broker { turns: Turns.new(max_overtakes) }
+}
 
 // Whether the script is owed an answer. If so, its next line has to wait.
 pub fn Broker.owes(self, script: ScriptId) -> Bool {
@@ -157,6 +163,7 @@ pub fn Broker.hear(edit self, answer: Answer?) -> Outcome? {
 
 pub fn Broker.lose_step(edit self, fault: Fault) -> Outcome? {
   claim identical(@settings, old @settings) and @holder == old @holder
+  claim if result is some(outcome) { old @meter.job == outcome.request }
 
   @meter.lose_step(fault)
 }
