@@ -12,3 +12,20 @@
 4. Nobody else's command reaches the meter in the middle of a script's sequence.
 5. After a timeout, the helper is resynchronized before it's used again, so a late reading never answers another question.
 6. A reading is in the log, with its settings, before its script sees it.
+
+## Other rules
+- A request joins the queue when the broker reads it, which is once its script's earlier lines have been answered. Requests that are read together are queued in no promised order.
+- Of the requests that may go next, one that needs no switch goes first, then one that needs only a new range. The oldest wins a tie.
+- `MODE` and `RANGE` are answered at once, and only reach the meter at the script's next `READ`. If the helper refuses one then, that `READ` gets the error.
+- A `READ` that fails is never repeated by the broker, and doesn't end its sequence.
+- A request gets two tries at resynchronizing or starting the helper, and then an error. The next request tries again.
+- A late reading is dropped. It's reported on standard error and not in the log, since its settings can't be vouched for.
+- A reading that can't be logged is withheld, and its script gets an error. The log may be moved away at any time, and a new one is then begun.
+- After a sequence is called off, its script's `READ`s and `BEGIN`s get an error until it sends `END`, which gets one too.
+- A sequence has no limit on its length, so long as its script keeps talking.
+- A script that closes its pipes gives up its sequence. A reading that it had already asked for may still be taken and logged.
+- A script that doesn't read its answers holds up only itself, unless it's in a sequence, where that counts as being idle.
+- A line may have 4,096 bytes with its ending, and a longer one gets an error. A last line with no ending is ignored.
+- The broker makes a missing folder private to its user. Pipes that nobody opens, and other files there, are left alone. Only one broker may use a folder, and it exits with 1 if that's removed.
+- When the broker stops, so does the helper. The scripts see their pipes end, and their settings aren't kept.
+- `connect` adds its process id to the script's name. It exits with 1 if no broker takes it within 10 seconds, or if the broker goes before the script is done.
