@@ -1,0 +1,98 @@
+import io
+import tasks
+import server/scenarios
+import ./workshop { Rig, RigState, Script, is_just_after, with_broker }
+
+with Rig = RigState.new()
+
+const timed_out = "ERROR the meter didn't answer in time"
+
+test "a helper that's killed while nothing is waiting doesn't take the settings with it"
+    with scenarios {
+  with_broker("", _ => {
+    var ecg = Script.connect("ecg")
+    expect ecg.ask("MODE ohms") == "OK" and ecg.ask("RANGE 2") == "OK"
+    expect ecg.ask("READ") == "READING 0.142 ohms 2 #1"
+    Rig.kill_helper()
+    _ = tasks.sleep(1s)
+    expect ecg.ask("READ") == "READING 0.142 ohms 2 #1"
+  })
+}
+
+test "a late reading is dropped, and the script that was waiting gets its own" with scenarios {
+  with_broker("", broker => {
+    var ecg = Script.connect("ecg"), defib = Script.connect("defib")
+    Rig.plan("READ", :late(7s))
+    start = Clock.monotonic()
+    ecg.say("READ")
+    _ = tasks.sleep(1s)
+    defib.say("READ")
+    expect ecg.hear() == timed_out and is_just_after(start, 5s)
+    expect defib.hear() == "READING 4.998 dcv auto #2" and is_just_after(start, 7s)
+    expect ecg.hear() == "nothing"
+    expect broker.stderr().contains("dropped a reading") and not io.read("readings").contains("#1")
+  })
+}
+
+test "nothing that a helper prints puts off a timeout" with scenarios {
+  with_broker("--timeout 3s", _ => {
+    var ecg = Script.connect("ecg")
+    expect ecg.ask("MODE acv") == "OK"
+    Rig.plan("READ", :babbles(each("#!@", "OK", "SYNC 1")))
+    expect ecg.ask("READ") == "ERROR the meter's answer made no sense"
+
+    // The next request's SYNC times out, and its second try goes to a new helper.
+    start = Clock.monotonic()
+    expect ecg.ask("READ") == "READING 229.600 acv auto #1" and is_just_after(start, 3s)
+  })
+}
+
+test "a request gives up after two tries at a SYNC, and the next one tries again" with scenarios {
+  with_broker("--timeout 3s", _ => {
+    var ecg = Script.connect("ecg")
+    for _ in 0..2 { Rig.plan("SYNC", :babbles(each("#!@", "READING 1"))) }
+    start = Clock.monotonic()
+    expect ecg.ask("READ") == timed_out and is_just_after(start, 6s)
+    expect ecg.ask("READ") == "READING 4.998 dcv auto #1"
+  })
+}
+
+test "the helper has the whole timeout for each command" with scenarios {
+  with_broker("--timeout 3s", _ => {
+    var ecg = Script.connect("ecg")
+    for word in ["SYNC", "MODE", "RANGE", "READ"] { Rig.plan(word, :late(2900ms)) }
+    start = Clock.monotonic()
+    expect ecg.ask("READ") == "READING 4.998 dcv auto #1" and is_just_after(start, 4 * 2900ms)
+  })
+}
+
+test "a setting that's confirmed too late isn't relied on, and nor is the one before"
+    with scenarios {
+  with_broker("", _ => {
+    var ecg = Script.connect("ecg"), defib = Script.connect("defib")
+    expect ecg.ask("READ") == "READING 4.998 dcv auto #1"
+    (word, value) = each(("MODE", "ohms"), ("RANGE", "20"))
+    Rig.plan(word, :late(6s))
+    expect defib.ask("{word} {value}") == "OK" and defib.ask("READ") == timed_out
+    expect ecg.ask("READ") == "READING 4.998 dcv auto #2"
+  })
+}
+
+test "nothing that another script sends puts off a timeout" with scenarios {
+  with_broker("--timeout 3s", _ => {
+    var ecg = Script.connect("ecg"), defib = Script.connect("defib")
+    Rig.plan("READ", :late(1h))
+    start = Clock.monotonic()
+    answer = tasks.cancel_when_with(edit defib, () => ecg.ask("READ"), other => other.chatter())
+    expect answer == timed_out and is_just_after(start, 3s)
+  })
+}
+
+// Keeps sending lines that the broker answers by itself, until it's canceled.
+fn Script.chatter(edit self) {
+  while tasks.sleep(300ms) is :woke {
+    for line in ["SYNC 1", "RANGE 2", "END", "what"] {
+      _ = @ask(line) catch _ { return }
+    }
+  }
+}

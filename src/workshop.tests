@@ -1,0 +1,104 @@
+// Runs the real broker on a simulated machine, with scripts and a helper that a test controls. Time
+// is simulated, so a test can say just when each answer has to come.
+import exec
+import file_details
+import io
+import net
+import streams
+import tasks
+import server/scenarios { HostProcess, becomes_true, start_command }
+import ./main
+import ./protocol { Answer }
+import ./simulator { Simulator }
+
+// What the helper does when it gets a command, in place of answering at once.
+pub type Trouble =
+  | late(Duration)
+  | babbles(Text)  // It prints this line ten times a second, and never answers again.
+
+// What the test and the helper's processes know of each other.
+pub shared port Rig = RigState { plan, trouble_for, kill_helper, kills }
+
+pub type RigState { troubles: List<(Text, Trouble)> = [], kill_count: Size = 0 }
+
+pub fn RigState.new() -> RigState { RigState {} }
+
+// The trouble strikes once, at the next command that begins with this word.
+fn RigState.plan(edit self, word: Str, trouble: Trouble) { @troubles.push((word, trouble)) }
+
+fn RigState.trouble_for(edit self, line: [u8]) -> Trouble? {
+  @troubles.remove(try @troubles.find_where(((word, _)) => line.starts_with(word))).1
+}
+
+fn RigState.kill_helper(edit self) { @kill_count += 1 }
+
+fn RigState.kills(self) -> Size { @kill_count }
+
+// Each new helper finds the meter as it is when it's switched on.
+fn helper_main() -> u8 {
+  earlier_kills = Rig.kills()
+  tasks.cancel_when(
+    () => answer_commands() catch _ {},
+    () => while Rig.kills() == earlier_kills and tasks.sleep(100ms) is :woke {},
+  )
+
+  0
+}
+
+fn answer_commands() {
+  var simulator = Simulator.new()
+  io.each_stdin_line(line => {
+    answer = simulator.obey(protocol.parse_command(line)).0
+    match Rig.trouble_for(line) {
+      none => {}
+      some(:late(delay)) => _ = tasks.sleep(delay)
+      some(:babbles(text)) => while tasks.sleep(100ms) is :woke { io.write_stdout("{text}\n") }
+    }
+
+    io.write_stdout(answer.line())
+  })
+}
+
+// Starts a broker with these options, and runs the scene once it's ready.
+pub fn with_broker(options: Str, scene: fn(HostProcess)) {
+  scenarios.run(main.main, autostart: false, other_programs: _ => helper_main(), () => {
+    broker = start_command("serve --pipes bench --log readings --helper meter {options}")
+    expect becomes_true(1s, () => broker.stderr().contains("ready"))
+    scene(broker)
+  })
+}
+
+// A script's ends of its two pipes.
+pub type Script { commands: net.Conn, answers: net.Conn, lines: streams.LineReader }
+
+// A simulated named pipe can't be opened, so the broker is handed plain pipes when it tries. That
+// means that scripts have to connect one at a time.
+pub fn Script.connect(name: Str) -> Script {
+  :ok(broker_input, commands) = Exec.pipe() else panic("no pipe")
+  :ok(answers, broker_output) = Exec.pipe() else panic("no pipe")
+  Exec.open_stream.answer_next(:ok(broker_input))
+  Exec.open_stream.answer_next(:ok(broker_output))
+  file_details.make_pipe("bench/{name}.in", 0o666)
+  file_details.make_pipe("bench/{name}.out", 0o666)
+  expect becomes_true(1s, () => not io.exists("bench/{name}.out"))
+  Script { commands, answers, lines: streams.LineReader.new(10_000) }
+}
+
+pub fn Script.say(self, line: Str) { @commands.add("{line}\n") }
+
+// Waits for the next answer. It's "nothing" if the pipe ends first, or the patience does.
+pub fn Script.hear(edit self, patience: Duration = 1m) -> Text {
+  has_line = tasks.limit_waits(patience, () => @answers.next_line(edit @lines)) catch _ { false }
+  if has_line { @lines.line().utf8_lossy() } else { "nothing" }
+}
+
+pub fn Script.ask(edit self, line: Str) -> Text {
+  @say(line)
+  @hear()
+}
+
+// Whether it's now that long after the start. Each trip through a simulated pipe takes a few
+// milliseconds, so this allows for some.
+pub fn is_just_after(start: MonotonicTime, time: Duration) -> Bool {
+  time <= Clock.monotonic() - start < time + 50ms
+}
