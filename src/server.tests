@@ -96,3 +96,113 @@ fn Script.chatter(edit self) {
     }
   }
 }
+
+const called_off = "ERROR the sequence was called off"
+
+test "nothing that another script sends keeps a stalled sequence going" with scenarios {
+  with_broker("--max-idle 10s", _ => {
+    var ecg = Script.connect("ecg"), defib = Script.connect("defib"), pump = Script.connect("pump")
+    start = Clock.monotonic()
+    expect ecg.ask("BEGIN") == "OK"
+    answer = tasks.cancel_when_with(edit pump, () => defib.ask("READ"), other => other.chatter())
+    expect answer == "READING 4.998 dcv auto #1" and is_just_after(start, 10s)
+    expect ecg.ask("READ") == called_off and ecg.ask("END") == called_off
+  })
+}
+
+test "any whole line keeps a script's own sequence going, but a part of one doesn't"
+    with scenarios {
+  with_broker("--max-idle 10s", _ => {
+    var ecg = Script.connect("ecg"), defib = Script.connect("defib")
+    expect ecg.ask("BEGIN") == "OK"
+    defib.say("READ")
+    for line in ["SYNC 1", "MODE aca", "READ", "what", "BEGIN"] {
+      expect defib.hear(9s) == "nothing"
+      expect ecg.ask(line) != called_off
+    }
+
+    start = Clock.monotonic()
+    expect defib.hear(9s) == "nothing"
+    ecg.commands.add("RE")
+    expect defib.hear() == "READING 4.998 dcv auto #2" and is_just_after(start, 10s)
+  })
+}
+
+test "a script isn't idle while it waits for its turn or for the meter" with scenarios {
+  with_broker("--max-idle 1s", _ => {
+    var ecg = Script.connect("ecg"), defib = Script.connect("defib")
+    for _ in 0..2 { Rig.plan("READ", :late(4s)) }
+    defib.say("READ")
+    _ = tasks.sleep(100ms)
+    expect ecg.ask("BEGIN") == "OK"
+    _ = tasks.sleep(900ms)
+    expect ecg.ask("READ") == "READING 4.998 dcv auto #2"
+    _ = tasks.sleep(900ms)
+    expect ecg.ask("END") == "OK"
+  })
+}
+
+test "a sequence may be idle for ten minutes by default" with scenarios {
+  with_broker("", _ => {
+    var ecg = Script.connect("ecg"), defib = Script.connect("defib")
+    start = Clock.monotonic()
+    expect ecg.ask("BEGIN") == "OK"
+    defib.say("BEGIN")
+    expect defib.hear(1h) == "OK" and is_just_after(start, 10m)
+  })
+}
+
+test "a READ that fails doesn't end its sequence" with scenarios {
+  with_broker("", _ => {
+    var ecg = Script.connect("ecg"), defib = Script.connect("defib")
+    expect ecg.ask("BEGIN") == "OK"
+    defib.say("READ")
+    Rig.plan("READ", :late(1h))
+    expect ecg.ask("READ") == timed_out and defib.hear(1m) == "nothing"
+    expect ecg.ask("READ") == "READING 4.998 dcv auto #1" and ecg.ask("END") == "OK"
+    expect defib.hear() == "READING 4.998 dcv auto #2"
+  })
+}
+
+test "a script that doesn't read its answers loses its sequence, and holds up nobody else"
+    with scenarios {
+  with_broker("--max-idle 10s", _ => {
+    var ecg = Script.connect("ecg"), defib = Script.connect("defib")
+    expect ecg.ask("BEGIN") == "OK"
+    flood = "SYNC 1000000000000000000\n".repeat(100)
+    answer = tasks.cancel_when(
+      () => defib.ask("READ"),
+      () => while tasks.sleep(10ms) is :woke {
+        ecg.commands.add(flood) catch _ { return }
+      },
+    )
+
+    expect answer == "READING 4.998 dcv auto #1"
+  })
+}
+
+test "only a switch is put off by lingering, and only from the last reading" with scenarios {
+  with_broker("--linger 1100ms", _ => {
+    var ecg = Script.connect("ecg"), defib = Script.connect("defib"), pump = Script.connect("pump")
+    expect defib.ask("MODE ohms") == "OK" and ecg.ask("READ") == "READING 4.998 dcv auto #1"
+    defib.say("READ")
+    _ = tasks.sleep(500ms)
+    start = Clock.monotonic()
+    expect ecg.ask("READ") == "READING 4.998 dcv auto #2" and is_just_after(start, 0s)
+    answer = tasks.cancel_when_with(edit pump, () => defib.hear(), other => other.chatter())
+    expect answer == "READING 0.142 ohms auto #3" and is_just_after(start, 1100ms)
+  })
+}
+
+test "a script that asks again and again overtakes another just as often as it may" with scenarios {
+  (option, limit) = each(("", 3), ("--max-overtakes 0", 0), ("--max-overtakes 5", 5))
+  with_broker(option, _ => {
+    var ecg = Script.connect("ecg"), defib = Script.connect("defib")
+    expect defib.ask("MODE ohms") == "OK" and ecg.ask("BEGIN") == "OK"
+    expect ecg.ask("READ") == "READING 4.998 dcv auto #1"
+    defib.say("READ")
+    expect ecg.ask("READ") == "READING 4.998 dcv auto #2" and ecg.ask("END") == "OK"
+    for _ in 0..10 { expect ecg.ask("READ").starts_with("READING 4.998 dcv auto") }
+    expect defib.hear() == "READING 0.142 ohms auto #{3 + limit}"
+  })
+}
