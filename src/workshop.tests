@@ -14,12 +14,19 @@ import ./simulator { Simulator }
 // What the helper does when it gets a command, in place of answering at once.
 pub type Trouble =
   | late(Duration)
+  | stays_silent
+  | refuses
+  | dies
   | babbles(Text)  // It prints this line ten times a second, and never answers again.
 
 // What the test and the helper's processes know of each other.
-pub shared port Rig = RigState { plan, trouble_for, kill_helper, kills }
+pub shared port Rig = RigState { plan, trouble_for, kill_helper, kills, note, readings }
 
-pub type RigState { troubles: List<(Text, Trouble)> = [], kill_count: Size = 0 }
+pub type RigState {
+  troubles: List<(Text, Trouble)> = [],
+  kill_count: Size = 0,
+  taken: List<Text> = [],
+}
 
 pub fn RigState.new() -> RigState { RigState {} }
 
@@ -33,6 +40,13 @@ fn RigState.trouble_for(edit self, line: [u8]) -> Trouble? {
 fn RigState.kill_helper(edit self) { @kill_count += 1 }
 
 fn RigState.kills(self) -> Size { @kill_count }
+
+fn RigState.note(edit self, reading: Str) { @taken.push(reading) }
+
+// All that the meter has read, in order, whether or not any script got it.
+fn RigState.readings(self) -> List<Text> { @taken }
+
+type Died {}
 
 // Each new helper finds the meter as it is when it's switched on.
 fn helper_main() -> u8 {
@@ -49,9 +63,13 @@ fn answer_commands() {
   var simulator = Simulator.new()
   io.each_stdin_line(line => {
     answer = simulator.obey(protocol.parse_command(line)).0
+    if answer is :reading(value) { Rig.note(value) }
     match Rig.trouble_for(line) {
       none => {}
       some(:late(delay)) => _ = tasks.sleep(delay)
+      some(:stays_silent) => return
+      some(:refuses) => return io.write_stdout("ERROR blown fuse\n")
+      some(:dies) => fail Died {}
       some(:babbles(text)) => while tasks.sleep(100ms) is :woke { io.write_stdout("{text}\n") }
     }
 

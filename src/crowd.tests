@@ -1,0 +1,161 @@
+// Several scripts use the real broker at once, while the helper has every kind of trouble. The
+// rules are judged by what the scripts, the meter and the log saw, and not by the broker's state.
+import io
+import json
+import random
+import tasks
+import server/scenarios
+import ./logbook { Entry }
+import ./workshop { Rig, RigState, Script, Trouble, with_broker }
+
+with Rig = RigState.new()
+
+// Events that are closer than this may have reached the broker in either order.
+const blur = 20ms
+
+data Span { from: MonotonicTime, to: MonotonicTime }
+
+// A script that acts at random, and notes what happens to it.
+type Tester {
+  name: Text,
+  connection: Int,
+  script: Script,
+  rng: random.Rng,
+  mode: Text = "dcv",
+  range: Text = "auto",
+  // How long each request in the queue waited for its answer.
+  waits: List<Span> = [],
+  // The positions of its readings among all that the meter took.
+  readings: List<Int> = [],
+  // The positions of all that the meter took during its sequences.
+  reserved: List<Int> = [],
+  errors: Int = 0,
+}
+
+fn Tester.work(edit self) {
+  for _ in 0..6 {
+    _ = tasks.sleep(@rng.below(200) * 1ms)
+    @change_settings()
+    from = Clock.monotonic()
+    if @rng.below(4) == 0 {
+      expect @script.ask("BEGIN") == "OK"
+      @waits.push(Span { from, to: Clock.monotonic() })
+      @run_sequence()
+    } else {
+      @read(in_sequence: false)
+      @waits.push(Span { from, to: Clock.monotonic() })
+    }
+  }
+}
+
+fn Tester.change_settings(edit self) {
+  if @rng.below(3) == 0 {
+    (@mode, @range) = (["dcv", "ohms"][@rng.below(2)], "auto")
+    expect @script.ask("MODE {@mode}") == "OK"
+  }
+
+  if @rng.below(4) == 0 {
+    @range = ["auto", "20"][@rng.below(2)]
+    expect @script.ask("RANGE {@range}") == "OK"
+  }
+}
+
+fn Tester.run_sequence(edit self) {
+  taken_before = Rig.readings().size
+  for _ in 0..2 {
+    @read(in_sequence: true)
+    _ = tasks.sleep(@rng.below(500) * 1ms)
+    @change_settings()
+  }
+
+  for position in taken_before..Rig.readings().size { @reserved.push(position) }
+  expect @script.ask("END") == "OK"
+}
+
+fn Tester.read(edit self, in_sequence: Bool) {
+  (asked_at, taken_before) = (Clock.now(), Rig.readings().size)
+  answer = @script.ask("READ")
+  value = answer.strip_prefix("READING ") else {
+    expect answer.starts_with("ERROR ")
+    @errors += 1
+    return
+  }
+
+  // The meter took it after the script had asked, and under the script's settings.
+  position = Rig.readings().find_last_where(each => each == value) else panic("it was never taken")
+  expect position >= taken_before and value.contains(" {@mode} {@range} #")
+  @readings.push(position)
+
+  // It's in the log already.
+  entry = logged().last_where(each => each.script == @name) else panic("it wasn't logged")
+  expect asked_at <= entry.time <= Clock.now()
+  expect entry == Entry {
+    time: entry.time,
+    script: @name,
+    connection: @connection,
+    mode: @mode,
+    range: @range,
+    reading: value,
+    in_sequence,
+  }
+}
+
+fn logged() -> List<Entry> {
+  io.read_text("readings").lines().map(line => json.decode<Entry>(line))
+}
+
+const harmful_troubles: List<Trouble> = [
+  :late(1500ms),
+  :late(1h),
+  :stays_silent,
+  :refuses,
+  :dies,
+  :babbles("#!@"),
+]
+
+// Makes the meter slow enough for a queue to form. Returns how many troubles are worse than that.
+fn plan_troubles(edit rng: random.Rng) -> Int {
+  var harmful = 0
+  for (word, count) in [("SYNC", 4), ("MODE", 10), ("RANGE", 10), ("READ", 30)] {
+    for _ in 0..count {
+      is_harmful = rng.below(6) == 0
+      if is_harmful { harmful += 1 }
+      trouble = harmful_troubles[rng.below(harmful_troubles.size)]
+      Rig.plan(word, if is_harmful { trouble } else { :late(150ms) })
+    }
+  }
+
+  harmful
+}
+
+type Limit = Int where 0 <= it <= 2
+
+test "five scripts at once keep to every rule, through the whole broker" (seed: u32, limit: Limit)
+    with scenarios {
+  with_broker("--timeout 1s --max-overtakes {limit}", _ => {
+    var rng = random.new(seed), testers = List<Tester>()
+    harmful = plan_troubles(edit rng)
+    for connection in 1..=5 {
+      name = "script{connection}"
+      script = Script.connect(name)
+      testers.push(Tester { name, connection, script, rng: random.new(u32(rng.below(1 << 30))) })
+    }
+
+    tasks.each(edit testers, (_, tester) => tester.work())
+
+    // No reading went to two scripts, and the log has no others. A trouble costs one at most.
+    readings = testers.flat_map(tester => tester.readings)
+    expect Set.of(readings).size == readings.size and logged().size == readings.size
+    expect testers.sum(tester => tester.errors) <= harmful
+
+    waits = testers.flat_map(tester => tester.waits)
+    for wait in waits {
+      expect waits.count(other => other.from > wait.from + blur and other.to < wait.to - blur)
+        <= limit
+    }
+
+    for tester in testers {
+      expect tester.reserved.all(at => tester.readings.has(at) or not readings.has(at))
+    }
+  })
+}
