@@ -1,6 +1,7 @@
 import io
+import sim
 import tasks
-import server/scenarios
+import server/scenarios { power_loss }
 import ./workshop { Rig, RigState, Script, is_just_after, with_broker }
 
 with Rig = RigState.new()
@@ -204,5 +205,54 @@ test "a script that asks again and again overtakes another just as often as it m
     expect ecg.ask("READ") == "READING 4.998 dcv auto #2" and ecg.ask("END") == "OK"
     for _ in 0..10 { expect ecg.ask("READ").starts_with("READING 4.998 dcv auto") }
     expect defib.hear() == "READING 0.142 ohms auto #{3 + limit}"
+  })
+}
+
+test "a script doesn't see its reading while another program has locked the log" with scenarios {
+  with_broker("", _ => {
+    var ecg = Script.connect("ecg")
+    log = io.open_to_write("readings")
+    log.lock()
+    ecg.say("READ")
+    expect ecg.hear(4s) == "nothing"
+    log.unlock()
+    expect ecg.hear() == "READING 4.998 dcv auto #1" and io.read("readings").contains("#1")
+
+    // The broker doesn't wait for good.
+    log.lock()
+    expect ecg.ask("READ") == "ERROR the reading couldn't be logged"
+    expect not io.read("readings").contains("#2")
+  })
+}
+
+test "a reading that has been taken is logged, though a signal is stopping the broker"
+    with scenarios {
+  with_broker("", broker => {
+    var ecg = Script.connect("ecg")
+    log = io.open_to_write("readings")
+    log.lock()
+    ecg.say("READ")
+    _ = tasks.sleep(1s)
+    broker.signal(:term)
+    _ = tasks.sleep(1s)
+    log.unlock()
+    expect ecg.hear() == "READING 4.998 dcv auto #1" and io.read("readings").contains("#1")
+    expect broker.wait_for_exit(5s) == 143
+  })
+}
+
+test "whatever kills the broker or fails its disk, each reading that was seen is in the log"
+    with scenarios {
+  with_broker("", _ => {
+    var ecg = Script.connect("ecg")
+    answers = simulate(() => List.filled_by(3, _ => ecg.ask("READ") catch _ { "nothing" }))
+    power_loss()
+    for answer in answers {
+      if answer.strip_prefix("READING ") is some(value) {
+        expect io.read("readings").contains(`"reading":"` + value + `","in_sequence":false}` + "\n")
+      }
+    }
+
+    if not Sim.has_faults() { expect answers.all(each => each.starts_with("READING ")) }
   })
 }
