@@ -18,10 +18,15 @@ pub data Entry is Json {
   in_sequence: Bool,
 }
 
-pub type Logbook { path: Path }
+pub type Logbook { pub readonly path: Path }
 
 // Fails now if the log can't be written, and not at the first reading.
 pub fn Logbook.open(path: Path) -> Logbook {
+  claim if succeeds { result.path == path }
+  claim before io.append_lines(file, lines, header, _) {
+    file == path and lines.is_empty() and header.is_empty()
+  }
+
   io.append_lines(path, "", wait: lock_wait)
   Logbook { path }
 }
@@ -32,17 +37,34 @@ table explain(fault: Fault) -> Str {
   :garbled      => "the meter's answer made no sense"
 }
 
+spec fn is_entry_for(entry: Entry, outcome: Outcome, script: Str, in_sequence: Bool) -> Bool {
+  outcome.result is :reading(value)
+    and entry.reading == value
+    and entry.script == script
+    and entry.connection == Int(outcome.request.script)
+    and entry.mode == outcome.request.settings.mode.name
+    and entry.range == outcome.request.settings.range.word
+    and entry.in_sequence == in_sequence
+}
+
 // Logs the outcome's reading, if it has one, and returns what to tell the script.
 pub fn Logbook.record(self, outcome: Outcome, script: Str, in_sequence: Bool) -> Answer {
-  // A reading is only handed on once it has been logged, with the settings of its request.
+  // A reading is only handed on once it has been logged here, with the settings of its request.
   claim if result is :reading(value) {
     outcome.result == :reading(value)
-      and any Logbook.append(_, entry) returned _ {
-        entry.reading == value
-          and entry.script == script
-          and entry.mode == outcome.request.settings.mode.name
-          and entry.range == outcome.request.settings.range.word
+      and any Logbook.append(logbook, entry) returned _ {
+        logbook.path == @path and is_entry_for(entry, outcome, script, in_sequence)
       }
+  }
+
+  // Nothing else is logged, and nothing twice.
+  claim before Logbook.append(_, entry) {
+    is_entry_for(entry, outcome, script, in_sequence) and not Logbook.append called
+  }
+
+  // A reading is only withheld if it couldn't be logged.
+  claim if outcome.result is :reading(value) {
+    result == :reading(value) or Logbook.append failed _
   }
 
   reading = match outcome.result {
@@ -71,6 +93,16 @@ pub fn Logbook.record(self, outcome: Outcome, script: Str, in_sequence: Bool) ->
 // The line is on the disk when this returns.
 fn Logbook.append(self, entry: Entry) {
   claim if succeeds { io.append_lines returned _ }
+
+  // All that's written is one whole line, in the log's own file, which reads back as the entry.
+  claim never uses files except [io.append_lines]
+  claim before io.append_lines(file, lines, header, _) {
+    file == @path
+      and header.is_empty()
+      and lines.last() == '\n'
+      and json.spells(lines[..lines.size - 1], entry)
+      and not io.append_lines called
+  }
 
   io.append_lines(@path, "{json.encode(entry)}\n", wait: lock_wait)
 }
