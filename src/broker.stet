@@ -23,6 +23,16 @@ pub type Broker {
   claim every each in @turns.waiting { @settings.get(each.request.script) == each.request.settings }
   claim if @meter.job is some(job) { @settings.get(job.script) == job.settings }
 
+  // A script has one request open at most, so an answer can only be to that one.
+  claim every later in 0..@turns.waiting.size {
+    every earlier in 0..later {
+      @turns.waiting[earlier].request.script != @turns.waiting[later].request.script
+    }
+  }
+  claim every each in @turns.waiting {
+    @meter.job?.script != each.request.script and @holder != each.request.script
+  }
+
   claim every method { @turns.max_overtakes == old @turns.max_overtakes }
 
 pub fn Broker.new(max_overtakes: Size) -> Broker {
@@ -38,7 +48,7 @@ pub fn Broker.owes(self, script: ScriptId) -> Bool {
 
 pub fn Broker.join(edit self, script: ScriptId) {
   require not @settings.has(script)
-  claim @holder == old @holder
+  claim identical(self, Broker { ..old self, settings: @settings })
   claim @settings.get(script) == Settings {}
   claim every other: ScriptId {
     other == script or @settings.get(other) == old @settings.get(other)
@@ -49,6 +59,7 @@ pub fn Broker.join(edit self, script: ScriptId) {
 
 pub fn Broker.leave(edit self, script: ScriptId) {
   require not @owes(script)
+  claim identical(@turns, old @turns) and @meter == old @meter
   claim @holder == if old @holder == script { none } else { old @holder }
   claim every other: ScriptId {
     other == script or @settings.get(other) == old @settings.get(other)
@@ -78,6 +89,22 @@ pub fn Broker.ask(edit self, script: ScriptId, instruction: Instruction) -> Answ
   claim @holder == if old @holder == script and instruction is :end { none } else { old @holder }
   claim old @holder == script or @meter.job == old @meter.job
 
+  // Only the meter gives readings. What waits for it is just what the script asked for.
+  claim result is not some(:reading(_))
+  spec asked = Request {
+    script,
+    settings: old @settings[script],
+    is_sequence: instruction is :begin,
+  }
+
+  claim if result is not none {
+    identical(@turns, old @turns) and @meter == old @meter
+  } else if @holder == script {
+    instruction is :command(:read) and @meter.job == asked and identical(@turns, old @turns)
+  } else {
+    instruction is :command(:read) | :begin and turns.was_added(asked, old @turns, @turns)
+  }
+
   settings = @settings[script]
   match instruction {
     :command(:sync(token)) => :synced(token)
@@ -92,7 +119,7 @@ pub fn Broker.ask(edit self, script: ScriptId, instruction: Instruction) -> Answ
 }
 
 fn Broker.ask_for_reading(edit self, request: Request) -> Answer? {
-  proved require @settings.get(request.script) == request.settings
+  proved require @settings.get(request.script) == request.settings, not @owes(request.script)
 
   if @called_off.has(request.script) { return :error(was_called_off) }
   if @holder == request.script { @meter.start(request) } else { @turns.add(request) }
@@ -100,7 +127,7 @@ fn Broker.ask_for_reading(edit self, request: Request) -> Answer? {
 }
 
 fn Broker.begin(edit self, request: Request) -> Answer? {
-  proved require @settings.get(request.script) == request.settings
+  proved require @settings.get(request.script) == request.settings, not @owes(request.script)
 
   if @called_off.has(request.script) { return :error(was_called_off) }
   if @holder == request.script { return :error("already in a sequence") }
@@ -121,6 +148,7 @@ fn Broker.end(edit self, script: ScriptId) -> Answer {
 // sends END, so it can't mistake the pieces for an unbroken sequence.
 pub fn Broker.call_off_sequence(edit self) {
   claim identical(@settings, old @settings)
+  claim identical(@turns, old @turns) and @meter == old @meter
 
   if @holder.take() is some(holder) { @called_off.add(holder) }
 }
@@ -130,6 +158,20 @@ pub fn Broker.call_off_sequence(edit self) {
 pub fn Broker.start_turn(edit self) -> ScriptId? {
   claim identical(@settings, old @settings)
   claim if old @holder is not none { identical(self, old self) } else { @holder == result }
+
+  // The meter goes to the very request that left the queue. Otherwise nothing changes.
+  claim if old (@holder is none and @meter.job is none and not @turns.waiting.is_empty()) {
+    any Turns.take_next(_, _) returned some(request) {
+      turns.was_served(request, old @turns, @turns)
+        and @holder == (if request.is_sequence { request.script } else { none })
+        and @meter.job == (if request.is_sequence { none } else { request })
+    }
+  } else {
+    result is none and identical(self, old self)
+  }
+
+  // The queue chooses by what the meter is known to be set to.
+  claim before Turns.take_next(_, current) { current == (old @meter).settings() }
 
   // The meter isn't left free while a request waits.
   claim @holder is not none or @meter.job is not none or @turns.waiting.is_empty()
@@ -142,7 +184,7 @@ pub fn Broker.start_turn(edit self) -> ScriptId? {
 
 // Returns the command to send to the helper now, if there is one.
 pub fn Broker.next_command(edit self) -> Command? {
-  claim identical(@settings, old @settings) and @holder == old @holder
+  claim identical(self, Broker { ..old self, meter: @meter }) and @meter.job == old @meter.job
   claim if result is not none and @holder is some(holder) { @meter.job?.script == holder }
 
   @meter.next_command()
@@ -150,7 +192,12 @@ pub fn Broker.next_command(edit self) -> Command? {
 
 // Takes a line from the helper, which is none if it made no sense.
 pub fn Broker.hear(edit self, answer: Answer?) -> Outcome? {
-  claim identical(@settings, old @settings) and @holder == old @holder
+  claim identical(self, Broker { ..old self, meter: @meter })
+  claim @meter.job == if result is none { old @meter.job } else { none }
+
+  // The line is judged by the Meter alone, and its verdict is passed on as it is.
+  claim before Meter.hear(_, heard) { heard == answer and not Meter.hear called }
+  claim Meter.hear returned result
 
   // An outcome is for the script whose request the meter had, under that script's settings.
   claim if result is some(outcome) {
@@ -162,8 +209,13 @@ pub fn Broker.hear(edit self, answer: Answer?) -> Outcome? {
 }
 
 pub fn Broker.lose_step(edit self, fault: Fault) -> Outcome? {
-  claim identical(@settings, old @settings) and @holder == old @holder
-  claim if result is some(outcome) { old @meter.job == outcome.request }
+  claim identical(self, Broker { ..old self, meter: @meter })
+  claim @meter.job == if result is none { old @meter.job } else { none }
+  claim if result is some(outcome) {
+    old @meter.job == outcome.request and outcome.result == :fault(fault)
+  }
+
+  claim not @meter.is_in_step and @meter.asked is none
 
   @meter.lose_step(fault)
 }

@@ -33,10 +33,36 @@ pub type Turns {
 
 pub fn Turns.new(max_overtakes: Size) -> Turns { Turns { max_overtakes } }
 
+// The request has joined the back of the queue, and no other has moved.
+pub spec fn was_added(request: Request, before: Turns, after: Turns) -> Bool {
+  after.waiting
+      == before.waiting + [Waiting { request, ticket: before.next_ticket, times_overtaken: 0 }]
+    and after.served_tickets == before.served_tickets
+}
+
+// Just that request has left the queue, and its ticket counts as served.
+pub spec fn was_served(request: Request, before: Turns, after: Turns) -> Bool {
+  any at in 0..before.waiting.size {
+    before.waiting[at].request == request
+      and after.served_tickets == before.served_tickets + [before.waiting[at].ticket]
+      and after.waiting.size == before.waiting.size - 1
+      and every i in 0..after.waiting.size {
+        after.waiting[i].request == before.waiting[if i < at { i } else { i + 1 }].request
+          and after.waiting[i].ticket == before.waiting[if i < at { i } else { i + 1 }].ticket
+      }
+  }
+}
+
+// A request for these settings is waiting, and all that are ahead of it may still be overtaken.
+pub spec fn Turns.may_serve(self, settings: Settings) -> Bool {
+  any at in 0..@waiting.size {
+    @waiting[at].request.settings == settings
+      and every ahead in 0..at { @waiting[ahead].times_overtaken < @max_overtakes }
+  }
+}
+
 pub fn Turns.add(edit self, request: Request) {
-  claim @waiting
-    == old @waiting + [Waiting { request, ticket: old @next_ticket, times_overtaken: 0 }]
-  claim @max_overtakes == old @max_overtakes and @served_tickets == old @served_tickets
+  claim was_added(request, old self, self) and @max_overtakes == old @max_overtakes
 
   @waiting.push(Waiting { request, ticket: @next_ticket, times_overtaken: 0 })
   @next_ticket += 1
@@ -47,18 +73,11 @@ pub fn Turns.add(edit self, request: Request) {
 pub fn Turns.take_next(edit self, current: Settings?) -> Request? {
   claim (result is none) == (old @waiting).is_empty()
   claim @max_overtakes == old @max_overtakes
+  claim if result is some(request) { was_served(request, old self, self) }
 
-  // Just that request leaves, and its ticket counts as served.
-  claim if result is some(request) {
-    any at in 0..(old @waiting).size {
-      (old @waiting)[at].request == request
-        and @served_tickets == old @served_tickets + [(old @waiting)[at].ticket]
-        and @waiting.size == (old @waiting).size - 1
-        and every i in 0..@waiting.size {
-          @waiting[i].request == (old @waiting)[if i < at { i } else { i + 1 }].request
-            and @waiting[i].ticket == (old @waiting)[if i < at { i } else { i + 1 }].ticket
-        }
-    }
+  // The meter isn't switched while a request that needs no switch may go.
+  claim if current is some(settings) and (old self).may_serve(settings) {
+    result?.settings == settings
   }
 
   position = try @choose(current)
