@@ -33,6 +33,10 @@ pub type Broker {
     @meter.job?.script != each.request.script and @holder != each.request.script
   }
 
+  // A script whose sequence was called off has no way to the meter.
+  claim every script in @called_off { @holder != script and @meter.job?.script != script }
+  claim every each in @turns.waiting { not @called_off.has(each.request.script) }
+
   claim every method { @turns.max_overtakes == old @turns.max_overtakes }
 
 pub fn Broker.new(max_overtakes: Size) -> Broker {
@@ -61,8 +65,11 @@ pub fn Broker.leave(edit self, script: ScriptId) {
   require not @owes(script)
   claim identical(@turns, old @turns) and @meter == old @meter
   claim @holder == if old @holder == script { none } else { old @holder }
+  claim not @settings.has(script)
   claim every other: ScriptId {
-    other == script or @settings.get(other) == old @settings.get(other)
+    other == script
+      or (@settings.get(other) == old @settings.get(other)
+        and @called_off.has(other) == old @called_off.has(other))
   }
 
   if @holder == script { @holder = none }
@@ -88,6 +95,22 @@ pub fn Broker.ask(edit self, script: ScriptId, instruction: Instruction) -> Answ
   // Only its own END ends a script's sequence, and only that script gets round the queue.
   claim @holder == if old @holder == script and instruction is :end { none } else { old @holder }
   claim old @holder == script or @meter.job == old @meter.job
+
+  // END is only answered with OK if the script still had the meter, and BEGIN never before its
+  // turn.
+  claim if instruction is :end { (result == :ok) == (old @holder == script) }
+  claim if instruction is :begin { result is none | some(:error(_)) }
+
+  // A READ is only refused if its sequence was called off, which lasts until that script's END.
+  claim if instruction is :command(:read) { (result is none) == not old @called_off.has(script) }
+  claim if old @called_off.has(script) and instruction is :command(:read) | :begin | :end {
+    result is some(:error(_))
+  }
+
+  claim every each: ScriptId {
+    @called_off.has(each)
+      == (old @called_off.has(each) and not (each == script and instruction is :end))
+  }
 
   // Only the meter gives readings. What waits for it is just what the script asked for.
   claim result is not some(:reading(_))
@@ -147,6 +170,12 @@ fn Broker.end(edit self, script: ScriptId) -> Answer {
 // Takes the meter from a script that has stalled in a sequence. It gets no more readings until it
 // sends END, so it can't mistake the pieces for an unbroken sequence.
 pub fn Broker.call_off_sequence(edit self) {
+  proved require @meter.job is none
+  claim @holder is none
+  claim every each: ScriptId {
+    @called_off.has(each) == old (@called_off.has(each) or @holder == each)
+  }
+
   claim identical(@settings, old @settings)
   claim identical(@turns, old @turns) and @meter == old @meter
 
@@ -156,7 +185,7 @@ pub fn Broker.call_off_sequence(edit self) {
 // If the meter is free, gives it to the request whose turn is next. If that begins a sequence,
 // returns its script, which is now owed an OK.
 pub fn Broker.start_turn(edit self) -> ScriptId? {
-  claim identical(@settings, old @settings)
+  claim identical(@settings, old @settings) and identical(@called_off, old @called_off)
   claim if old @holder is not none { identical(self, old self) } else { @holder == result }
 
   // The meter goes to the very request that left the queue. Otherwise nothing changes.

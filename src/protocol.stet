@@ -25,6 +25,12 @@ pub type Answer = ok | reading(Text) | synced(Int) | error(Text)
 
 // Returns the settings after the meter has carried out a command.
 pub fn Settings.after(self, command: Command) -> Settings {
+  // The broker's claims use this function, so it's held to the protocol here.
+  claim result.mode == if command is :set_mode(mode) { mode } else { @mode }
+  claim if command is :set_range(range) { result.range == range }
+  claim if command is :set_mode(_) { result.range is :auto }
+  claim if command is :read | :sync(_) { result.range == @range }
+
   match command {
     :set_mode(mode) => Settings { mode, range: :auto }
     :set_range(range) => Settings { mode: @mode, range }
