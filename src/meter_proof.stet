@@ -1,48 +1,72 @@
-// Proves that a late reading never answers another question, by joining the real Meter to a model
+// Proves that a late reading never answers another question, by joining the real Broker to a model
 // of an unreliable helper. The program doesn't run this module.
 //
 // The model takes its commands in order, and answers each at most once. Otherwise it may be as late
-// as it likes, lose or refuse commands, and print nonsense. A helper that's restarted is one that
-// has lost them all. Bench's methods may be called in any order.
-import ./meter { Fault, Meter, Outcome }
-import ./protocol { Answer, Command, Range, Settings }
-import ./turns { Request }
+// as it likes, lose or refuse commands, and print nonsense. One that's started anew may find the
+// meter set to anything. Bench's methods may be called in any order, and each of the Broker's
+// methods that changes it has one here.
+import ./broker { Broker }
+import ./meter { Fault, Outcome }
+import ./protocol { Answer, Command, Instruction, Range, Settings }
+import ./turns { Request, ScriptId }
 
 pub data Question { command: Command, sent_for: Request }
 
 pub type Bench {
-  meter: Meter,
+  broker: Broker,
   // What the helper has been sent and hasn't dealt with, oldest first.
   unanswered: List<Question>,
   // What the meter is really set to.
   actual: Settings,
 }
   // A Meter that thinks it's in step is right: the helper owes it one answer at most.
-  claim if @meter.is_in_step {
+  claim if @broker.meter.is_in_step {
     @unanswered.size <= 1 and every question in @unanswered {
-      @meter.asked == question.command and @meter.job == question.sent_for
+      @broker.meter.asked == question.command and @broker.meter.job == question.sent_for
     }
   }
 
   // The latest token can only come back once nothing else is owed.
   claim every at, question in @unanswered {
     if question.command is :sync(token) {
-      token <= @meter.last_token and if @meter.asked == :sync(token) { at == @unanswered.size - 1 }
+      token <= @broker.meter.last_token
+        and if @broker.meter.asked == :sync(token) { at == @unanswered.size - 1 }
     }
   }
 
   // The Meter is never wrong about a setting.
-  claim @meter.mode is none or @meter.mode == @actual.mode
-  claim @meter.range is none or @meter.range == @actual.range
+  claim @broker.meter.mode is none or @broker.meter.mode == @actual.mode
+  claim @broker.meter.range is none or @broker.meter.range == @actual.range
 
-pub fn Bench.new(actual: Settings) -> Bench { Bench { meter: Meter.new(), unanswered: [], actual } }
+pub fn Bench.new(max_overtakes: Size, actual: Settings) -> Bench {
+  Bench { broker: Broker.new(max_overtakes), unanswered: [], actual }
+}
 
-pub fn Bench.start(edit self, request: Request) {
-  if @meter.job is none { @meter.start(request) }
+pub fn Bench.join(edit self, script: ScriptId) { @broker.join(script) }
+
+pub fn Bench.leave(edit self, script: ScriptId) {
+  // allow(slow-guard): this is never run.
+  @broker.leave(script)
+}
+
+pub fn Bench.ask(edit self, script: ScriptId, instruction: Instruction) {
+  // allow(slow-guard): this is never run.
+  _ = @broker.ask(script, instruction)
+}
+
+pub fn Bench.call_off_sequence(edit self) {
+  if @broker.meter.job is none { @broker.call_off_sequence() }
+}
+
+pub fn Bench.start_turn(edit self) { _ = @broker.start_turn() }
+
+// The server proves that it only starts a helper while the Meter is out of step.
+pub fn Bench.restart_helper(edit self, found: Settings) {
+  if not @broker.meter.is_in_step { (@unanswered, @actual) = ([], found) }
 }
 
 pub fn Bench.send(edit self) {
-  if @meter.next_command() is some(command) and @meter.job is some(sent_for) {
+  if @broker.next_command() is some(command) and @broker.meter.job is some(sent_for) {
     @unanswered.push(Question { command, sent_for })
   }
 }
@@ -50,13 +74,13 @@ pub fn Bench.send(edit self) {
 pub fn Bench.give_up(edit self, fault: Fault) -> Outcome? {
   claim result?.result is not some(:reading(_))
 
-  @meter.lose_step(fault)
+  @broker.lose_step(fault)
 }
 
 pub fn Bench.print_nonsense(edit self) -> Outcome? {
   claim result?.result is not some(:reading(_))
 
-  @meter.hear(none)
+  @broker.hear(none)
 }
 
 // A command that's lost or refused may have been carried out or not. A change of mode may leave
@@ -66,15 +90,17 @@ pub type Handling = answered | refused(reason: Text, is_done: Bool) | lost(is_do
 // The helper deals with its oldest command. `value` is what the meter shows at that moment.
 pub fn Bench.handle(edit self, handling: Handling, value: Text, range_left: Range) -> Outcome? {
   // A reading that's accepted answers the only open question, which was this request's own READ,
-  // and the meter really had this request's settings.
+  // and the meter really had the settings that its script chose.
   claim if result is some(outcome) and outcome.result is :reading(accepted) {
     old @unanswered == [Question { command: :read, sent_for: outcome.request }]
       and old @actual == outcome.request.settings
+      and @broker.settings.get(outcome.request.script) == old @actual
       and accepted == value
   }
 
   // And a reading that comes in time is accepted.
-  claim if old (@meter.asked == :read and not @unanswered.is_empty()) and handling is :answered {
+  claim if old (@broker.meter.asked == :read and not @unanswered.is_empty())
+      and handling is :answered {
     result?.result is some(:reading(_))
   }
 
@@ -93,5 +119,5 @@ pub fn Bench.handle(edit self, handling: Handling, value: Text, range_left: Rang
     (:answered, :sync(token)) => :synced(token)
   }
 
-  @meter.hear(answer)
+  @broker.hear(answer)
 }
