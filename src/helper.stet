@@ -34,8 +34,14 @@ fn launch(command: exec.Command) -> Running {
   Running { child, input, output, lines: Inflow.new() }
 }
 
+pub spec fn Helper.is_running(self) -> Bool { @running is not none }
+
 // Fails if the helper can't be started, or has stopped taking commands.
 pub fn Helper.send(edit self, command: Command) {
+  claim if succeeds { @is_running() }
+  claim before launch(_) { not (old self).is_running() }
+  claim before Net.write_some(_, bytes) { bytes == command.line() and not Net.write_some called }
+
   if @running is none { @running = launch(@command) }
   some(running) = @running else panic("it was just started")
   line = command.line()
@@ -49,6 +55,13 @@ pub fn Helper.output(self) -> net.ConnId? { @running?.output }
 
 // Returns what the helper has done since the last call, without waiting for more.
 pub fn Helper.news(edit self) -> List<News> {
+  // The helper's end is always reported, after all that it said.
+  claim if (old self).is_running() {
+    @is_running() or result.last() == :ended
+  } else {
+    not @is_running() and result.is_empty()
+  }
+
   var news = List<News>()
   if edit @running is some(running) {
     running.lines.fill(running.output)

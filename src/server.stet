@@ -30,6 +30,13 @@ type Server {
 
 // Serves scripts until the task is canceled.
 pub fn run(pipes: Path, log: Path, helper_command: exec.Command, options: Options) {
+  // A new helper may find the meter set to anything. So one is only started while the broker is out
+  // of step, which makes it send SYNC and then both settings.
+  claim before Helper.send(helper, command) { helper.is_running() or command is :sync(_) }
+  claim Helper.start.calls.size <= 1 and Broker.new.calls.size <= 1
+  claim never uses helper.launch except [Helper.start, Helper.send]
+  claim never uses Helper.send except [Server.use_meter]
+
   var server = Server {
     options,
     lobby: Lobby.open(pipes),
@@ -47,8 +54,15 @@ pub fn run(pipes: Path, log: Path, helper_command: exec.Command, options: Option
   server.helper.stop()
 }
 
+// The broker only trusts the meter's settings while the helper that confirmed them is running.
+spec fn Server.knows_helper(self) -> Bool { @helper.is_running() or not @broker.meter.is_in_step }
+
 fn Server.serve(edit self) {
+  proved require @knows_helper()
+
   while tasks.yield_now() {
+    invariant @knows_helper()
+
     @admit_scripts()
     @hear_helper()
     for id in @scripts.keys() { @hear_script(id) }
@@ -67,7 +81,12 @@ fn Server.admit_scripts(edit self) {
 }
 
 fn Server.hear_helper(edit self) {
-  for news in @helper.news() {
+  claim if (old self).knows_helper() { @knows_helper() }
+
+  all_news = @helper.news()
+  for at, news in all_news {
+    invariant if (old self).knows_helper() and at == all_news.size { @knows_helper() }
+
     :said(answer) = news else {
       Log.line("the helper has ended")
       @lose_step(:helper_ended)
@@ -160,7 +179,18 @@ fn Server.linger_deadline(self) -> MonotonicTime? {
 
 // Goes on until the helper has a command to answer, or there's none to give it.
 fn Server.use_meter(edit self) {
+  proved require @knows_helper()
+  claim @knows_helper()
+
+  // The helper is sent each command that the broker gives, once, and no others.
+  claim before Helper.send(_, command) {
+    last Broker.next_command returned command
+      and Helper.send.calls.size + 1 == Broker.next_command.calls.size
+  }
+
   while not tasks.is_canceled() {
+    invariant @knows_helper()
+
     if @linger_deadline() is some(deadline) and Clock.monotonic() < deadline { return }
     if @broker.start_turn() is some(holder) { @answer(holder, :ok) }
     command = @broker.next_command() else return
