@@ -34,6 +34,7 @@ pub fn Connection.next_line(edit self) -> Line? {
 
 pub fn Connection.answer(edit self, answer: Answer) {
   require @state is :owes_answer
+  claim before Net.write_some(pipe, bytes) { pipe == (old @output) and bytes == answer.line() }
 
   @state = :writing(answer.line().into_bytes())
   @flush()

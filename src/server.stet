@@ -37,6 +37,13 @@ pub fn run(pipes: Path, log: Path, helper_command: exec.Command, options: Option
   claim never uses helper.launch except [Helper.start, Helper.send]
   claim never uses Helper.send except [Server.use_meter]
 
+  // There's no other way to a script or to the log, and each of these has claims on what it passes.
+  claim never uses Connection.answer except [Server.answer]
+  claim never uses Server.answer except [Server.deliver, Server.hear_script, Server.use_meter]
+  claim never uses Server.deliver except [Server.hear_helper, Server.use_meter]
+  claim never uses Logbook.record except [Server.deliver]
+  claim before Logbook.record(logbook, _, _, _) { logbook.path == log }
+
   var server = Server {
     options,
     lobby: Lobby.open(pipes),
@@ -83,6 +90,12 @@ fn Server.admit_scripts(edit self) {
 fn Server.hear_helper(edit self) {
   claim if (old self).knows_helper() { @knows_helper() }
 
+  // The broker only hears what the helper said, and only a reading that it accepted is delivered.
+  claim before Broker.hear(_, answer) { last Helper.news returned news and news.has(:said(answer)) }
+  claim before Server.deliver(_, outcome) {
+    outcome.result is :fault(_) or last Broker.hear returned outcome
+  }
+
   all_news = @helper.news()
   for at, news in all_news {
     invariant if (old self).knows_helper() and at == all_news.size { @knows_helper() }
@@ -119,6 +132,21 @@ fn Server.lose_step(edit self, fault: Fault) {
 }
 
 fn Server.deliver(edit self, outcome: Outcome) {
+  // The script that asked is told what the logbook returned for its outcome, and nobody else is.
+  claim before Logbook.record(_, recorded, name, in_sequence) {
+    recorded == outcome
+      and name == (old @scripts)[outcome.request.script].name
+      and in_sequence == (old @broker.holder == outcome.request.script)
+  }
+
+  claim before Server.answer(_, id, answer) {
+    id == outcome.request.script
+      and last Logbook.record returned answer
+      and (answer is :error(_) or (answer is :reading(value) and outcome.result == :reading(value)))
+  }
+
+  claim Logbook.record.calls.size == 1 and Server.answer.calls.size == 1
+
   id = outcome.request.script
   name = @scripts[id].name
 
@@ -130,11 +158,20 @@ fn Server.deliver(edit self, outcome: Outcome) {
 }
 
 fn Server.answer(edit self, id: ScriptId, answer: Answer) {
+  claim before Connection.answer(connection, given) {
+    given == answer and identical(connection, (old @scripts)[id])
+  }
+
   @scripts[id].answer(answer)
   if @broker.holder == id { @holder_answered_at = Clock.monotonic() }
 }
 
 fn Server.hear_script(edit self, id: ScriptId) {
+  // A script's lines only act for that script, and are never answered with a reading from here.
+  claim before Broker.ask(_, script, _) { script == id }
+  claim before Broker.leave(_, script) { script == id }
+  claim before Server.answer(_, script, answer) { script == id and answer is not :reading(_) }
+
   @scripts[id].exchange()
   while @scripts[id].next_line() is some(line) {
     if @ask(id, line) is some(answer) { @answer(id, answer) }
@@ -186,6 +223,11 @@ fn Server.use_meter(edit self) {
   claim before Helper.send(_, command) {
     last Broker.next_command returned command
       and Helper.send.calls.size + 1 == Broker.next_command.calls.size
+  }
+
+  // A script is only told that its sequence has begun once it has the meter.
+  claim before Server.answer(server, id, answer) {
+    answer is :error(_) or (answer is :ok and server.broker.holder == id)
   }
 
   while not tasks.is_canceled() {
