@@ -27,6 +27,15 @@ type Server {
   holder_answered_at: MonotonicTime = MonotonicTime.distant_past(),
   last_outcome_at: MonotonicTime = MonotonicTime.distant_past(),
 }
+  // Only a new command starts the helper's time again, so nothing that's said puts off a timeout.
+  claim every method {
+    @last_command_at == old @last_command_at or Helper.send called
+  }
+
+  // Only an answer starts a sequence's idle time again. `Server.answer` says whose it has to be.
+  claim every method {
+    @holder_answered_at == old @holder_answered_at or Connection.answer called
+  }
 
 // Serves scripts until the task is canceled.
 pub fn run(pipes: Path, log: Path, helper_command: exec.Command, options: Options) {
@@ -36,6 +45,8 @@ pub fn run(pipes: Path, log: Path, helper_command: exec.Command, options: Option
   claim Helper.start.calls.size <= 1 and Broker.new.calls.size <= 1
   claim never uses helper.launch except [Helper.start, Helper.send]
   claim never uses Helper.send except [Server.use_meter]
+
+  claim never uses Broker.call_off_sequence except [Server.end_idle_sequence]
 
   // There's no other way to a script or to the log, and each of these has claims on what it passes.
   claim never uses Connection.answer except [Server.answer]
@@ -94,6 +105,11 @@ fn Server.hear_helper(edit self) {
   claim before Broker.hear(_, answer) { last Helper.news returned news and news.has(:said(answer)) }
   claim before Server.deliver(_, outcome) {
     outcome.result is :fault(_) or last Broker.hear returned outcome
+  }
+
+  // An answer is only still awaited if there was time left for it.
+  claim if @broker.meter.asked is not none {
+    last Clock.monotonic returned now and now < @last_command_at + @options.timeout
   }
 
   all_news = @helper.news()
@@ -162,6 +178,8 @@ fn Server.answer(edit self, id: ScriptId, answer: Answer) {
     given == answer and identical(connection, (old @scripts)[id])
   }
 
+  claim @broker.holder == id or @holder_answered_at == old @holder_answered_at
+
   @scripts[id].answer(answer)
   if @broker.holder == id { @holder_answered_at = Clock.monotonic() }
 }
@@ -171,6 +189,9 @@ fn Server.hear_script(edit self, id: ScriptId) {
   claim before Broker.ask(_, script, _) { script == id }
   claim before Broker.leave(_, script) { script == id }
   claim before Server.answer(_, script, answer) { script == id and answer is not :reading(_) }
+
+  // Nothing that other scripts send keeps a stalled sequence going.
+  claim old @broker.holder == id or @holder_answered_at == old @holder_answered_at
 
   @scripts[id].exchange()
   while @scripts[id].next_line() is some(line) {
@@ -199,6 +220,14 @@ fn Server.idle_deadline(self) -> MonotonicTime? {
 }
 
 fn Server.end_idle_sequence(edit self) {
+  // A sequence is called off just when its script has had the meter, unused, for the whole limit.
+  claim if old (@broker.holder is not none and @broker.meter.job is none) {
+    last Clock.monotonic returned now
+      and (@broker.holder is none) == (now >= @holder_answered_at + @options.max_idle)
+  } else {
+    @broker.holder == old @broker.holder
+  }
+
   holder = @broker.holder else return
   if @idle_deadline() is some(deadline) and Clock.monotonic() >= deadline {
     Log.line("{@scripts[holder].name} was idle for too long, so its sequence was called off")
@@ -218,6 +247,8 @@ fn Server.linger_deadline(self) -> MonotonicTime? {
 fn Server.use_meter(edit self) {
   proved require @knows_helper()
   claim @knows_helper()
+
+  claim before Helper.send(helper, command) { helper.is_running() or command is :sync(_) }
 
   // The helper is sent each command that the broker gives, once, and no others.
   claim before Helper.send(_, command) {
