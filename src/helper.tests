@@ -51,6 +51,13 @@ test "after a stop, the next command goes to a new helper, and the old one isn't
   expect Exec.calls.size == 2 and Exec.stdin_of(1) == "SYNC 1\n"
 }
 
+test "a helper that takes only part of a command is stopped, so the next isn't joined to it" {
+  var helper = helper_that([:read_to_end])
+  Scripts.put.answer_next(each(:soon(1000), :sent("RANGE 2".size)))
+  expect helper.send(:set_range(:up_to_200)) fails error.Error { .. }
+  expect helper.output() is none
+}
+
 test "a helper that's missing fails to start" {
   expect Helper.start(exec.any_program("meter")) fails error.Error { .. }
 }

@@ -13,6 +13,13 @@ test "commands" {
   expect parse_command([0xff]) fails BadCommand.unknown_command
 }
 
+test "each mode and range has the word that README.md gives" {
+  expect Mode.all.map(mode => Command.set_mode(mode).line()).join("")
+    == "MODE dcv\nMODE acv\nMODE dca\nMODE aca\nMODE ohms\n"
+  expect Range.all.map(range => Command.set_range(range).line()).join("")
+    == "RANGE auto\nRANGE 0.2\nRANGE 2\nRANGE 20\nRANGE 200\nRANGE 2000\n"
+}
+
 test "answers" {
   line = each("OK", "READING 1.5 V", "SYNC 12", "ERROR blown fuse")
   expect parse_answer(line)?.line() == "{line}\n"
@@ -20,6 +27,10 @@ test "answers" {
 
 test "what isn't an answer" {
   expect parse_answer(each("", "OK then", "READING", "READING ", "READING 1\rOK", "SYNC")) is none
+}
+
+test "a control character can't make one answer look like two" {
+  expect parse_answer("{each("READING", "ERROR")} 1{Char(u8(each(0..32)))}OK") is none
 }
 
 test "a new mode starts on the automatic range" {

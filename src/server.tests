@@ -1,4 +1,5 @@
 import io
+import net
 import sim
 import tasks
 import server/scenarios { power_loss }
@@ -195,6 +196,18 @@ test "only a switch is put off by lingering, and only from the last reading" wit
   })
 }
 
+test "lingering ends on time when nothing else happens" with scenarios {
+  linger = each(30ms, 130ms, 1s)
+  with_broker("--linger {linger}", _ => {
+    var ecg = Script.connect("ecg")
+    _ = tasks.sleep(1s)
+    expect ecg.ask("READ") == "READING 4.998 dcv auto #1"
+    start = Clock.monotonic()
+    expect ecg.ask("MODE ohms") == "OK" and ecg.ask("READ") == "READING 0.142 ohms auto #2"
+    expect is_just_after(start, linger)
+  })
+}
+
 test "a script that asks again and again overtakes another just as often as it may" with scenarios {
   (option, limit) = each(("", 3), ("--max-overtakes 0", 0), ("--max-overtakes 5", 5))
   with_broker(option, _ => {
@@ -205,6 +218,42 @@ test "a script that asks again and again overtakes another just as often as it m
     expect ecg.ask("READ") == "READING 4.998 dcv auto #2" and ecg.ask("END") == "OK"
     for _ in 0..10 { expect ecg.ask("READ").starts_with("READING 4.998 dcv auto") }
     expect defib.hear() == "READING 0.142 ohms auto #{3 + limit}"
+  })
+}
+
+test "lines that are sent ahead are answered without a pause" with scenarios {
+  with_broker("", _ => {
+    var ecg = Script.connect("ecg")
+    _ = tasks.sleep(1s)
+    start = Clock.monotonic()
+    ecg.say("BEGIN\nEND\nBEGIN\nEND\nBEGIN\nREAD\nEND")
+    for _ in 0..5 { expect ecg.hear() == "OK" }
+    expect ecg.hear() == "READING 4.998 dcv auto #1" and ecg.hear() == "OK"
+    expect is_just_after(start, 0s)
+  })
+}
+
+test "a script whose pipe has filled up gets the rest of its answers whole, and at once"
+    with scenarios {
+  with_broker("", _ => {
+    var ecg = Script.connect("ecg")
+    lines = List.filled_by(4000, n => "SYNC {1_000_000_000_000_000 + n}")
+    ecg.say(lines.join("\n"))
+    _ = tasks.sleep(each(1s, 1100ms))
+    start = Clock.monotonic()
+    for line in lines { expect ecg.hear() == line }
+    expect is_just_after(start, 0s)
+  })
+}
+
+test "a script that closes the pipe for its answers gives up its sequence at its next line"
+    with scenarios {
+  with_broker("", _ => {
+    var ecg = Script.connect("ecg"), defib = Script.connect("defib")
+    expect ecg.ask("BEGIN") == "OK"
+    Net.close(ecg.answers)
+    ecg.say("SYNC 1\nREAD")
+    expect defib.ask("READ") == "READING 4.998 dcv auto #1"
   })
 }
 

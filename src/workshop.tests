@@ -87,7 +87,7 @@ pub fn with_broker(options: Str, scene: fn(HostProcess)) {
 }
 
 // A script's ends of its two pipes.
-pub type Script { pub commands: net.Conn, answers: net.Conn, lines: streams.LineReader }
+pub type Script { pub commands: net.Conn, pub answers: net.Conn, lines: streams.LineReader }
 
 // A simulated named pipe can't be opened, so the broker is handed plain pipes when it tries. That
 // means that scripts have to connect one at a time.
