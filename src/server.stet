@@ -42,13 +42,21 @@ pub fn run(pipes: Path, log: Path, helper_command: exec.Command, options: Option
   // A new helper may find the meter set to anything. So one is only started while the broker is out
   // of step, which makes it send SYNC and then both settings.
   claim before Helper.send(helper, command) { helper.is_running() or command is :sync(_) }
-  claim Helper.start.calls.size <= 1 and Broker.new.calls.size <= 1
   claim never uses helper.launch except [Helper.start, Helper.send]
-  claim never uses Helper.send except [Server.use_meter]
+  claim Helper.start.calls.size <= 1
 
+  // There's one broker, and it has the limit that was asked for.
+  claim before Broker.new(limit) { limit == options.max_overtakes and not Broker.new called }
+
+  // The broker and the helper are only driven by the functions whose claims say how.
+  claim never uses Helper.send except [Server.use_meter]
+  claim never uses Broker.next_command except [Server.use_meter]
+  claim never uses Broker.hear except [Server.hear_helper]
+  claim never uses Broker.ask except [Server.hear_script]
+  claim never uses Broker.leave except [Server.hear_script]
   claim never uses Broker.call_off_sequence except [Server.end_idle_sequence]
 
-  // There's no other way to a script or to the log, and each of these has claims on what it passes.
+  // The same goes for all that reaches a script or the log.
   claim never uses Connection.answer except [Server.answer]
   claim never uses Server.answer except [Server.deliver, Server.hear_script, Server.use_meter]
   claim never uses Server.deliver except [Server.hear_helper, Server.use_meter]
