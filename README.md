@@ -47,14 +47,24 @@ Each line gets one answer, in order. Any answer may be `ERROR` and a reason.
 A helper for a real meter speaks the first four on its standard input and output. After a timeout or a nonsensical answer, the broker sends it `SYNC` with a new number, ignores all until that comes back, and sets the mode and range again. If it doesn't come back, the helper is stopped and started anew.
 
 ## What's proved
-- **A late reading never answers another question.** A reading that's accepted answers the request's own `READ`, and the meter really had that request's mode and range. This holds however late the helper is, and whatever commands it loses or refuses, provided that it answers in order and at most once for each (src/meter_proof.stet).
-- **Each request carries its own script's settings,** which no other script can change, and its reading is addressed to that script (src/broker.stet).
-- **No request in the queue is overtaken more often than the limit allows,** and none is dropped from it. A whole sequence counts as one request (src/turns.stet).
-- **During a sequence, the helper is only sent that script's commands.** A sequence lasts until its script sends `END` or leaves, or it's called off (src/broker.stet).
-- **A reading only becomes an answer after its entry was added to the log,** with the request's settings (src/logbook.stet).
+- **A late reading never answers another question.** A reading that the broker accepts answers the request's own `READ`, and the meter really had the mode and range that the script chose. One that comes while it's awaited is accepted. This holds however late the helper is, and whatever commands it loses or refuses. It assumes that the helper answers in order and at most once for each, that its `OK` is true, and that nobody turns the meter's knobs (src/meter_proof.stet).
+- **A helper that has ended isn't relied on.** Any new one is sent `SYNC` first, and both settings before a `READ`. It's sent only the commands that the broker chose, and none twice (src/server.stet).
+- **Each request carries its own script's settings,** which no other script can change (src/broker.stet).
+- **A reading goes only to the connection of the script that asked,** and no script is given a reading but one that the broker accepted (src/server.stet).
+- **A reading is logged before it's handed on,** as one line of JSON that's added to the broker's log file. That line has the reading, the script and the request's settings. A reading is only withheld if that write fails (src/logbook.stet, src/server.stet).
+- **No request in the queue is overtaken more often than the limit allows.** One only leaves the queue to be given the meter. A request that needs no switch goes first, if the limit lets it. A whole sequence counts as one request, and the count starts when the broker reads the request (src/turns.stet, src/broker.stet).
+- **During a sequence, the helper is only sent that script's commands.** A sequence lasts until its script sends `END` or leaves, or it's called off. `END` only gets `OK` if the script still has the meter. Once it's called off, `READ`, `BEGIN` and that `END` get only errors (src/broker.stet).
+- **Chatter puts off no time limit.** Only a new command starts the helper's time again, and no line from another script starts a sequence's idle time again. When the broker checks a limit that has run out, it acts on it (src/server.stet).
 
 ## What's only tested
-- All that joins those rules to the system: reading lines, writing each answer to the right pipe, starting and stopping the helper, the time limits, signals and `connect`. The scripts in test/ use real pipes and processes, and one runs a hundred scripts at once.
-- That like requests are grouped, that a sequence which was called off gets only errors, and that a log line is worded rightly and outlasts a power cut.
+- That the broker wakes in time to check those limits, that every line gets its answer, and that lingering ends.
+- Splitting and parsing lines, and the wording of commands and answers. That each of the helper's lines is heard once and in order, and that a script's lines come from its own pipe.
+- Pairing NAME.in with NAME.out, and writing the rest of an answer that didn't fit in its pipe.
+- That a change of range goes before a change of mode, and that the oldest request wins a tie.
+- That a logged line outlasts a crash or a power cut, and that its time is right.
+- Stopping the helper, signals, the options and `connect`.
 
-That a script has just one request open is checked on every call.
+src/server.tests and src/crowd.tests run the whole broker in simulated time, with a helper that's late, babbles or dies, and a disk that fails. The scripts in test/ use real pipes and processes, and one runs a hundred scripts at once.
+
+## What's checked at run time
+That a script's line is only taken when it has no request open, and that a script is only answered when it's owed an answer, are checked on every call. If either failed, the broker would stop.
