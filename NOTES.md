@@ -21,11 +21,12 @@
 - A request gets two tries at resynchronizing or starting the helper, and then an error. The next request tries again.
 - A late reading is dropped. It's reported on standard error and not in the log, since its settings can't be vouched for.
 - A reading that can't be logged is withheld, and its script gets an error. The log may be moved away at any time, and a new one is then begun.
+- If another program has locked the log, the whole broker waits for up to 5 seconds, and then withholds the reading.
 - After a sequence is called off, its script's `READ`s and `BEGIN`s get an error until it sends `END`, which gets one too.
 - A sequence has no limit on its length, so long as its script keeps talking.
-- A script that closes its pipes gives up its sequence. A reading that it had already asked for may still be taken and logged.
+- A script that closes its pipes gives up its sequence. If it closes only NAME.out, that's noticed at its next answer. A reading that it had already asked for may still be taken and logged.
 - A script that doesn't read its answers holds up only itself, unless it's in a sequence, where that counts as being idle.
 - A line may have 4,096 bytes with its ending, and a longer one gets an error. A last line with no ending is ignored.
 - The broker makes a missing folder private to its user. Pipes that nobody opens, and other files there, are left alone. Only one broker may use a folder, and it exits with 1 if that's removed.
-- When the broker stops, so does the helper. The scripts see their pipes end, and their settings aren't kept.
+- When the broker stops, so does the helper, which has a second between SIGTERM and SIGKILL. The scripts see their pipes end, and their settings aren't kept.
 - `connect` adds its process id to the script's name. It exits with 1 if no broker takes it within 10 seconds, or if the broker goes before the script is done.
