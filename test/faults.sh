@@ -16,9 +16,17 @@ ask 5 READ "READING 4.998 dcv auto #4"
 grep -q 'dropped a reading.*#3' broker.err
 [ "$(wc -l < readings)" = 3 ] || fail "the log is wrong"
 
-# A second broker is refused.
-if "$PROGRAM" serve --pipes bench --log readings --helper cat 2> second.err; then fail "it ran"; fi
-grep -q "another broker is using" second.err
+expect_second_broker_refused() {
+  code=0
+  timeout 20 "$PROGRAM" serve --pipes bench --log readings --helper cat 2> second.err || code=$?
+  [ $code = 1 ] || fail "a second broker ran"
+  grep -q "another broker is using" second.err
+}
+
+# A second broker is refused, even after someone has tidied the folder.
+expect_second_broker_refused
+rm -f bench/*
+expect_second_broker_refused
 stop_broker
 
 # This helper's reading is its process id. The file `trouble` says what it does first at a READ.
@@ -93,6 +101,14 @@ start_broker --helper ./helper
 rm -r bench
 if wait $broker; then fail "it ended well"; fi
 grep -q "no such file" broker.err
+
+# That holds for a folder that was emptied well before, too.
+start_broker --helper ./helper
+rm -f bench/*
+sleep 1
+rmdir bench
+eventually grep -q "^benchmeter: .*no such file" broker.err
+if wait $broker; then fail "it ended well"; fi
 
 # It doesn't start without a helper or a log.
 if "$PROGRAM" serve --pipes bench --log readings --helper ./nothing 2> broker.err; then fail "it ran"; fi
