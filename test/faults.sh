@@ -110,6 +110,15 @@ rmdir bench
 eventually grep -q "^benchmeter: .*no such file" broker.err
 if wait $broker; then fail "it ended well"; fi
 
+# And for a link that comes to lead to another folder, which Linux doesn't report.
+mkdir -m 700 first second
+ln -s first bench
+start_broker --helper ./helper
+ln -s second link
+mv -T link bench
+eventually grep -q "^benchmeter: .*no such file" broker.err
+if wait $broker; then fail "it ended well"; fi
+
 # It doesn't start without a helper or a log.
 if "$PROGRAM" serve --pipes bench --log readings --helper ./nothing 2> broker.err; then fail "it ran"; fi
 grep -q "can't start the helper" broker.err
