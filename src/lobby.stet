@@ -16,7 +16,9 @@ const longest_pause = 250ms
 
 pub type Lobby {
   folder: Path,
+  // The lock is on the folder itself, since a file in it could be tidied away.
   _lock: io.Lock,
+  locked: io.Stat,
   watch: file_watch.TreeWatch,
   pub readonly next_look: MonotonicTime = MonotonicTime.distant_past(),
   pause: Duration = shortest_pause,
@@ -27,12 +29,15 @@ pub type Lobby {
 pub fn Lobby.open(folder: Path) -> Lobby {
   io.make_private_folders(folder)
 
+  opened = io.Folder.open_to_edit(folder)
+  locked = opened.stat() else fail io.error(folder, :missing)
+
   // A broker that has just been killed keeps its lock for a few milliseconds.
-  lock = io.lock("{folder}/lock", 1s) catch io.Error { reason: :busy, .. } {
+  lock = opened.lock(1s) catch io.Error { reason: :busy, .. } {
     fail error.other("another broker is using {folder.display()}")
   }
 
-  Lobby { folder, _lock: lock, watch: file_watch.watch_tree(folder, []) }
+  Lobby { folder, _lock: lock, locked, watch: file_watch.watch_tree(folder, []) }
 }
 
 // Waits until there may be a new pipe, or the task is canceled.
@@ -46,17 +51,19 @@ pub fn Lobby.wait(edit self) {
   }
 }
 
-// Returns the scripts that have arrived, if it's time to look.
+// Returns the scripts that have arrived, if it's time to look. Fails if the folder's name no longer
+// leads to the one that's locked, since another broker could then start there.
 pub fn Lobby.arrivals(edit self) -> List<Connection> {
   if Clock.monotonic() < @next_look { return [] }
   var arrived = List<Connection>(), problems = Set<Text>()
 
   // A failure, such as a lack of file descriptors, mustn't stop the scripts that are under way.
-  names = io.list_names(@folder) catch e {
+  listing = @list_names() catch e {
     problems.add("{e}")
-    []
+    some(List<Text>())
   }
 
+  names = listing else fail io.error(@folder, :missing)
   for file_name in names {
     name = file_name.strip_suffix(".in") else continue
     admitted = @admit(name) catch e {
@@ -75,6 +82,11 @@ pub fn Lobby.arrivals(edit self) -> List<Connection> {
   @next_look = Clock.monotonic() + @pause
   @pause = min(@pause * 2, longest_pause)
   arrived
+}
+
+// Returns none if the folder is gone, or another is in its place. The watch doesn't always say so.
+fn Lobby.list_names(self) -> List<Text>? {
+  if (try io.stat(@folder)).is_same_file(@locked) { io.list_names(@folder) } else { none }
 }
 
 // Opening NAME.in lets the script go on to open NAME.out, which a later look then finds. Nothing is

@@ -89,7 +89,7 @@ ln -s dead.in bench/link.in
 ln -s dead.out bench/link.out
 connect defib 5
 ask 5 "SYNC 1" "SYNC 1"
-[ "$(ls bench | wc -l)" = 8 ] || fail "a stray was removed"
+[ "$(ls bench | wc -l)" = 7 ] || fail "a stray was removed"
 
 # A broker that's killed takes its helper with it, and its scripts see their pipes end.
 kill -9 $broker

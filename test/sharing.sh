@@ -45,4 +45,4 @@ READING 229.600 acv auto #10" ] || fail "wrong answers to lines that were sent a
 stop_broker
 hear 5 nothing
 [ "$(wc -l < readings)" = 10 ] || fail "not every reading was logged"
-[ "$(ls bench)" = lock ] || fail "pipes were left behind"
+[ -z "$(ls bench)" ] || fail "pipes were left behind"
