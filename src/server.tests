@@ -221,6 +221,25 @@ test "a script that asks again and again overtakes another just as often as it m
   })
 }
 
+test "requests that come while the log is locked are served in the order that they came"
+    with scenarios {
+  with_broker("--max-overtakes 0", _ => {
+    var ecg = Script.connect("ecg"), defib = Script.connect("defib"), pump = Script.connect("pump")
+    log = io.open_to_write("readings")
+    log.lock()
+    ecg.say("READ")
+    _ = tasks.sleep(1s)
+    pump.say("READ")
+    _ = tasks.sleep(1s)
+    defib.say("READ")
+    _ = tasks.sleep(1s)
+    log.unlock()
+    expect ecg.hear() == "READING 4.998 dcv auto #1"
+    expect pump.hear() == "READING 4.998 dcv auto #2"
+    expect defib.hear() == "READING 4.998 dcv auto #3"
+  })
+}
+
 test "lines that are sent ahead are answered without a pause" with scenarios {
   with_broker("", _ => {
     var ecg = Script.connect("ecg")
