@@ -159,3 +159,49 @@ test "five scripts at once keep to every rule, through the whole broker" (seed: 
     }
   })
 }
+
+type Holdup = slow_meter | locked_log | frozen_helper | sequence
+
+// Each script asks once, at its own moment, so the order in which they asked is beyond doubt.
+test "whatever holds the broker up, no request is overtaken more often than the limit allows" (
+  seed: u32,
+  limit: Limit,
+) with scenarios {
+  holdup = each(Holdup.all)
+  with_broker("--timeout 2s --max-overtakes {limit}", _ => {
+    var rng = random.new(seed), first = Script.connect("first"), scripts = List<Script>()
+    for number in 0..5 { scripts.push(Script.connect("script{number}")) }
+    rng.shuffle(edit scripts)
+    for edit script in scripts {
+      expect script.ask("MODE {["dcv", "ohms"][rng.below(2)]}") == "OK"
+    }
+
+    log = io.open_to_write("readings")
+    match holdup {
+      :slow_meter => Rig.plan("SYNC", :late(1900ms))
+      :locked_log => log.lock()
+      :frozen_helper => Rig.plan("SYNC", :freezes)
+      :sequence => expect first.ask("BEGIN") == "OK"
+    }
+
+    // A frozen helper is being stopped for the second that follows its timeout.
+    first.say("READ")
+    _ = tasks.sleep(if holdup is :frozen_helper { 2s } else { 1s })
+    for script in scripts {
+      _ = tasks.sleep(100ms)
+      script.say("READ")
+    }
+
+    _ = tasks.sleep(100ms)
+    if holdup is :locked_log { log.unlock() }
+    if holdup is :sequence { first.say("END") }
+    var serials = List<Int>()
+    for edit script in scripts {
+      serials.push(script.hear().cut('#').1?.to_int() else panic("it got no reading"))
+    }
+
+    for at, serial in serials {
+      expect serials[at + 1..].count(later => later < serial) <= limit
+    }
+  })
+}

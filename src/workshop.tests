@@ -4,6 +4,7 @@ import exec
 import file_details
 import io
 import net
+import sockets
 import streams
 import tasks
 import server/scenarios { HostProcess, becomes_true, start_command }
@@ -17,6 +18,7 @@ pub type Trouble =
   | stays_silent
   | refuses
   | dies
+  | freezes        // It closes nothing, answers nothing, and ignores SIGTERM.
   | babbles(Text)  // It prints this line ten times a second, and never answers again.
 
 // What the test and the helper's processes know of each other.
@@ -70,6 +72,7 @@ fn answer_commands() {
       some(:stays_silent) => return
       some(:refuses) => return io.write_stdout("ERROR blown fuse\n")
       some(:dies) => fail Died {}
+      some(:freezes) => sockets.ignore_signals([:term], () => { _ = tasks.sleep(forever) })
       some(:babbles(text)) => while tasks.sleep(100ms) is :woke { io.write_stdout("{text}\n") }
     }
 
