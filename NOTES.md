@@ -14,7 +14,7 @@
 6. A reading is in the log, with its settings, before its script sees it.
 
 ## Other rules
-- A request joins the queue when the broker reads it, which is once its script's earlier lines have been answered. Requests that are read together are queued in no promised order.
+- A request joins the queue when the broker reads it, which is once its script's earlier lines have been answered. Those that come while the broker waits for the log or stops a helper are queued in the order that their scripts began to write. Those that come at the same instant are queued in no promised order.
 - Of the requests that may go next, one that needs no switch goes first, then one that needs only a new range. The oldest wins a tie.
 - `MODE` and `RANGE` are answered at once, and only reach the meter at the script's next `READ`. If the helper refuses one then, that `READ` gets the error.
 - A `READ` that fails is never repeated by the broker, and doesn't end its sequence.

@@ -5,6 +5,7 @@ import system
 import tasks
 import ./broker { Broker }
 import ./connection { Connection }
+import ./doorbell { Bell }
 import ./helper { Helper }
 import ./inflow { Line }
 import ./lobby { Lobby }
@@ -86,16 +87,25 @@ spec fn Server.knows_helper(self) -> Bool { @helper.is_running() or not @broker.
 fn Server.serve(edit self) {
   proved require @knows_helper()
 
+  // The scripts that wrote while the loop was held up are heard first, in the order that they
+  // wrote.
+  var callers = Set<ScriptId>()
   while tasks.yield_now() {
     invariant @knows_helper()
 
     @admit_scripts()
-    @hear_helper()
-    for id in @scripts.keys() { @hear_script(id) }
+    doorbell.listen_during(@bells(), edit callers, () => @hear_helper())
+    callers.extend(@scripts.keys())
+    for id in callers { @hear_script(id) }
+    callers.clear()
     @end_idle_sequence()
-    @use_meter()
+    doorbell.listen_during(@bells(), edit callers, () => @use_meter())
     @wait()
   }
+}
+
+fn Server.bells(self) -> List<Bell> {
+  @scripts.filter_map((id, script) => Bell { script: id, pipe: try script.awaited_input() })
 }
 
 fn Server.admit_scripts(edit self) {
