@@ -240,6 +240,15 @@ test "requests that come while the log is locked are served in the order that th
   })
 }
 
+test "SYNC comes back as it was sent, with a leading zero or more digits than an Int has"
+    with scenarios {
+  with_broker("", _ => {
+    var ecg = Script.connect("ecg")
+    line = each("SYNC 093000", "SYNC 20270107093000123456789")
+    expect ecg.ask(line) == line
+  })
+}
+
 test "lines that are sent ahead are answered without a pause" with scenarios {
   with_broker("", _ => {
     var ecg = Script.connect("ecg")
