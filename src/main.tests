@@ -1,5 +1,8 @@
 // These tests run the real main on a simulated machine.
 import server/scenarios { CommandResult, run_command }
+import ./workshop { Rig, RigState, Script, with_broker }
+
+with Rig = RigState.new()
 
 fn with_tool(scene: fn()) { scenarios.run(main, autostart: false, scene) }
 
@@ -25,5 +28,19 @@ test "help, and a wrong command line" with scenarios {
   with_tool(() => {
     expect run_command("--help").stdout.contains("simulate")
     expect run_command("simulate --late-every -1").exit_code == 2
+  })
+}
+
+type Digit = Int where 0 <= it <= 9
+
+test "the broker and the simulated meter both echo SYNC with any integer, however it's written" (
+  first: Digit,
+  rest: List<Digit>,
+) with scenarios {
+  line = "SYNC {each("", "+", "-")}{first}{rest.first_items(100).map(digit => "{digit}").join("")}"
+  with_broker("", _ => {
+    var ecg = Script.connect("ecg")
+    expect ecg.ask(line) == line
+    expect run_command("simulate", input: "{line}\n") == CommandResult { stdout: "{line}\n" }
   })
 }
