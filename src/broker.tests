@@ -43,7 +43,7 @@ test "each script reads under its own settings, and like settings go together" {
 
 test "settings and SYNC are answered without the meter" {
   var shop = Workshop.new()
-  expect shop.say(ann, "MODE acv") == :ok and shop.say(ann, "SYNC 9") == :synced(9)
+  expect shop.say(ann, "MODE acv") == :ok and shop.say(ann, "SYNC 9") == :synced("9")
   expect shop.broker.start_turn() is none and shop.broker.next_command() is none
 }
 

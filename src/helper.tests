@@ -46,7 +46,7 @@ test "after a stop, the next command goes to a new helper, and the old one isn't
   var helper = helper_that([:read_until("READ\n"), :stdout("READING 1\n"), :read_to_end])
   helper.send(:read)
   helper.stop()
-  helper.send(:sync(1))
+  helper.send(:sync("1"))
   expect helper.news_in_a_second() == []
   expect Exec.calls.size == 2 and Exec.stdin_of(1) == "SYNC 1\n"
 }

@@ -45,7 +45,7 @@ test "after a timeout, all is ignored until the new token comes back" {
 
   meter.start(ann)
   expect meter.exchange("SYNC 2", each("READING late", "ERROR late", "SYNC 1", "?")) is none
-  expect meter.next_command() is none and meter.hear(:synced(2)) is none
+  expect meter.next_command() is none and meter.hear(:synced("2")) is none
   expect meter.next_command() == :set_mode(:acv)
 }
 
@@ -68,15 +68,15 @@ test "a line that nobody asked for leads to a SYNC" {
   var meter = set_for_ann()
   expect meter.hear(:reading("again")) is none
   meter.start(ann)
-  expect meter.next_command() == :sync(2)
+  expect meter.next_command() == :sync("2")
 }
 
 test "each request gets two tries at a SYNC" {
   var meter = Meter.new()
   for tokens in [(1, 2), (3, 4)] {
     meter.start(ann)
-    expect meter.next_command() == :sync(tokens.0) and meter.lose_step(:timed_out) is none
-    expect meter.next_command() == :sync(tokens.1)
+    expect meter.next_command() == :sync("{tokens.0}") and meter.lose_step(:timed_out) is none
+    expect meter.next_command() == :sync("{tokens.1}")
     expect meter.lose_step(:helper_ended)?.result == :fault(:helper_ended)
   }
 }

@@ -29,7 +29,8 @@ pub type Bench {
   // The latest token can only come back once nothing else is owed.
   claim every at, question in @unanswered {
     if question.command is :sync(token) {
-      token <= @broker.meter.last_token
+      token.to_int() is some(number)
+        and number <= @broker.meter.last_token
         and if @broker.meter.asked == :sync(token) { at == @unanswered.size - 1 }
     }
   }

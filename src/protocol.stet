@@ -15,13 +15,21 @@ pub table Range | word: Str {
 // The defaults are what the meter has when it's switched on.
 pub data Settings { mode: Mode = :dcv, range: Range = :auto }
 
-pub type Command = set_mode(Mode) | set_range(Range) | read | sync(Int)
+// An integer of any size. It's kept as it was written, since it has to come back the same.
+pub type Token = Text where is_integer(it)
+
+fn is_integer(text: Str) -> Bool {
+  digits = text.strip_prefix("-") else text.strip_prefix("+") else text
+  not digits.is_empty() and digits.bytes.all(byte => byte.is_digit())
+}
+
+pub type Command = set_mode(Mode) | set_range(Range) | read | sync(Token)
 
 // A script may send all that the helper takes, and BEGIN and END around a sequence.
 pub type Instruction = command(Command) | begin | end
 
 // A reading is passed on as the helper worded it.
-pub type Answer = ok | reading(Text) | synced(Int) | error(Text)
+pub type Answer = ok | reading(Text) | synced(Token) | error(Text)
 
 // Returns the settings after the meter has carried out a command.
 pub fn Settings.after(self, command: Command) -> Settings {
@@ -68,7 +76,7 @@ pub fn parse_command(line: [u8]) -> Command {
     ["MODE", word] => :set_mode(Mode.from_name(word) else fail BadCommand.unknown_mode)
     ["RANGE", word] => :set_range(range_named(word) else fail BadCommand.unknown_range)
     ["READ"] => :read
-    ["SYNC", token] => :sync(token.to_int() else fail BadCommand.unknown_command)
+    ["SYNC", token] => :sync(Token.of(token) else fail BadCommand.unknown_command)
     else => fail BadCommand.unknown_command
   }
 }
@@ -89,7 +97,7 @@ pub fn parse_answer(line: [u8]) -> Answer? {
   match text.cut(' ') {
     ("OK", none) => :ok
     ("READING", some(value)) => :reading(value)
-    ("SYNC", some(token)) => :synced(try token.to_int())
+    ("SYNC", some(token)) => :synced(try Token.of(token))
     ("ERROR", some(reason)) => :error(reason)
     else => none
   }

@@ -8,7 +8,7 @@ test "commands" {
   expect parse_command("MODE volts") fails BadCommand.unknown_mode
   expect parse_command("RANGE 3") fails BadCommand.unknown_range
   expect parse_command(
-    each("", "read", "READ 2", "MODE", "SYNC x")
+    each("", "read", "READ 2", "MODE", "SYNC x", "SYNC -", "SYNC +-1", "SYNC 1.5")
   ) fails BadCommand.unknown_command
   expect parse_command([0xff]) fails BadCommand.unknown_command
 }
