@@ -16,6 +16,11 @@ diff direct shared
 grep -q '"script":"ecg-[0-9]*"' readings
 "$PROGRAM" connect --pipes bench silent < /dev/null
 
+# A file's last line may have no ending.
+printf 'BEGIN\nEND' > commands
+[ "$("$PROGRAM" connect --pipes bench ecg < commands)" = "OK
+OK" ] || fail "the last line got no answer"
+
 # Far more than a pipe holds, in both directions.
 seq 100000 | sed 's/^/SYNC /' > commands
 "$PROGRAM" connect --pipes bench flood < commands | cmp - commands
