@@ -21,6 +21,15 @@ printf 'BEGIN\nEND' > commands
 [ "$("$PROGRAM" connect --pipes bench ecg < commands)" = "OK
 OK" ] || fail "the last line got no answer"
 
+# Wherever its input ends, it answers just as the helper does.
+printf 'MODE ohms\r\n\nSYNC 12\nRANGE 20\n' > whole
+for size in $(seq 0 "$(wc -c < whole)"); do
+  head -c "$size" whole > commands
+  "$PROGRAM" simulate --switch-time 0s < commands > direct
+  "$PROGRAM" connect --pipes bench ecg < commands > shared
+  diff direct shared || fail "it differs from the helper after $size bytes"
+done
+
 # Far more than a pipe holds, in both directions.
 seq 100000 | sed 's/^/SYNC /' > commands
 "$PROGRAM" connect --pipes bench flood < commands | cmp - commands
