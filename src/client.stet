@@ -61,16 +61,23 @@ fn open_pipe(path: Path, direction: exec.Direction) -> net.Conn {
 // Returns the number of lines sent, or none if it was stopped before the end of the input. It keeps
 // waiting after that, since it's the last answer that ends the work.
 fn relay_commands(commands: net.Conn) -> Int? {
-  var sent = 0
+  var sent = 0, is_mid_line = false
   loop {
     match Stdin.read(4096) {
       :ok(bytes) => {
         if Net.write(commands, bytes) is not :sent { return none }
         sent += bytes.count(byte => byte == '\n')
+        if bytes.last() is some(last) { is_mid_line = last != '\n' }
       }
       :closed => break
       :failed(_) | :timed_out | :canceled | :malformed => return none
     }
+  }
+
+  // A helper answers a last line that has no ending, and the broker would ignore it.
+  if is_mid_line {
+    if Net.write(commands, "\n") is not :sent { return none }
+    sent += 1
   }
 
   Net.close(commands)
