@@ -54,6 +54,8 @@ pub fn Meter.next_command(edit self) -> Command? {
   wanted = (try @job).settings
   if not @is_in_step {
     @last_token += 1
+
+    // allow(slow-guard): the token has 17 digits at most.
     @asked = :sync("{@last_token}")
   } else if @mode != wanted.mode {
     // The range is set afresh too, so it doesn't matter what a change of mode does to it.
