@@ -1,9 +1,13 @@
 # Notes
 
 ## Open questions
-- **Does a sequence overtake a waiting request once, or once for each of its readings?** A limit on readings would have to break a long sequence, so a whole sequence counts as one request.
+- **Does a sequence overtake a waiting request once, or once for each of its readings?** A limit on readings would have to break a long sequence, so a whole sequence counts as one request. A script that loops in a sequence therefore keeps all the others waiting for good. A limit on a sequence's length would stop that.
 - **What if a script stalls in the middle of a sequence?** It can't keep the meter for good, or nobody else would get a reading. After `--max-idle` without a line from it, its sequence is called off, and it's told so.
-- **What does the real helper speak?** The spec doesn't say, so README.md sets a protocol. The broker relies on the helper to answer in order, and at most once for each command.
+- **What does the real helper speak?** The spec doesn't say, so README.md sets a protocol. The broker relies on the helper to answer in order, and at most once for each command. If it printed a reading twice, the second could answer another script's `READ`. A `SYNC` before each `READ` would catch that, for one more exchange.
+- **Can the meter's settings change behind the helper's back,** as by a knob, or by switching it off and on? The broker sends a setting only when it has to change, so it would go on giving readings in the wrong mode, and log them under the script's. Sending both before each `READ` would stop that, but is slow on a meter that takes time over a setting it already has.
+- **Does "logs every reading" include one that no script gets?** Today it doesn't. A late one is only reported on standard error, and one that's under way when the broker is stopped is lost. They could be logged with a mark, and no settings.
+- **Must the log survive a failing disk and then a power cut?** If a line can't be synced, and taking it back fails too, a power cut can lose up to 4 KB of later lines, whose readings the scripts have seen. `stet test src/logbook.tests --for 5m` finds this. The cure is to copy the whole log after any failed write, which needs the room, and replaces the file under whoever is following it.
+- **Could two scripts come by the same pipes?** If one ignores a failed `mkfifo` and opens the other's, their lines and answers are mixed, and the broker can't tell. `connect` never does that. A socket in place of pipes would rule it out.
 
 ## Rules that must always hold
 1. A reading goes only to the script that asked for it.
@@ -26,6 +30,8 @@
 - A sequence has no limit on its length, so long as its script keeps talking.
 - A script that closes its pipes gives up its sequence. If it closes only NAME.out, that's noticed at its next answer. A reading that it had already asked for may still be taken and logged.
 - A script that doesn't read its answers holds up only itself, unless it's in a sequence, where that counts as being idle.
+- A helper's line makes no sense if it isn't UTF-8, or has a tab or another control character inside it.
+- There's no limit on the number of scripts. Each takes two open files, and if they use up the system's hard limit, readings can't be logged and are withheld until some leave.
 - A line may have 4,096 bytes with its ending, and a longer one gets an error. A last line with no ending is ignored in a pipe, but `connect` supplies the ending.
 - The broker makes a missing folder private to its user. Pipes that nobody opens, and other files there, are left alone. Only one broker may use a folder, and it exits with 1 if that's removed, moved or replaced.
 - When the broker stops, so does the helper, which has a second between SIGTERM and SIGKILL. The scripts see their pipes end, and their settings aren't kept.

@@ -11,7 +11,7 @@ Once it says that it's ready, a script can run `connect` wherever it would have 
 
     printf 'MODE aca\nRANGE 2\nREAD\n' | benchmeter connect --pipes bench ecg
 
-Or it can make two named pipes in the broker's folder. It has to open NAME.in and then NAME.out, before it writes. The broker then removes their names.
+Or it can make two named pipes in the broker's folder. It has to open NAME.in and then NAME.out, before it writes. The broker then removes their names. If `mkfifo` fails, the script must stop or take another name, since two scripts that open the same pipes get each other's answers. One that opens a pipe in a way that doesn't wait, such as `<>` or `O_NONBLOCK`, has to wait for the names to go before it writes.
 
     mkfifo bench/defib.in bench/defib.out && exec 3> bench/defib.in 4< bench/defib.out
     for line in "MODE ohms" BEGIN READ READ END; do echo "$line" >&3; read -r answer <&4; echo "$answer"; done
@@ -40,31 +40,32 @@ Each line gets one answer, in order. Any answer may be `ERROR` and a reason.
 | `MODE dcv`, `acv`, `dca`, `aca` or `ohms` | `OK` | Sets the mode, and puts the range back to auto. A script starts in dcv |
 | `RANGE auto`, `0.2`, `2`, `20`, `200` or `2000` | `OK` | Sets the range, in volts, milliamps or ohms |
 | `READ` | `READING` and the helper's text | Takes a reading |
-| `SYNC 7`, with any integer | The same line | Marks the end of all earlier answers |
+| `SYNC 7`, with any integer | `SYNC` and the integer, as it was written | Marks the end of all earlier answers |
 | `BEGIN` | `OK`, when the script has the meter | Starts a sequence that no other script can break |
 | `END` | `OK`, if the sequence was unbroken | Ends it |
 
 A helper for a real meter speaks the first four on its standard input and output. After a timeout or a nonsensical answer, the broker sends it `SYNC` with a new number, ignores all until that comes back, and sets the mode and range again. If it doesn't come back, the helper is stopped and started anew.
 
 ## What's proved
-- **A late reading never answers another question.** A reading that the broker accepts answers the request's own `READ`, and the meter really had the mode and range that the script chose. One that comes while it's awaited is accepted. This holds however late the helper is, and whatever commands it loses or refuses. It assumes that the helper answers in order and at most once for each, that its `OK` is true, and that nobody turns the meter's knobs (src/meter_proof.stet).
+- **A late reading never answers another question.** A reading that the broker accepts answers the request's own `READ`, and the meter really had the mode and range that the script chose. One that comes while it's awaited is accepted. This holds however late the helper is, and whatever commands it loses or refuses. It assumes that the helper answers in order and at most once for each, that its `OK` is true, and that nothing else changes the meter's settings, as a knob, a restart of the meter or a broker with another folder would (src/meter_proof.stet).
 - **A helper that has ended isn't relied on.** Any new one is sent `SYNC` first, and both settings before a `READ`. It's sent only the commands that the broker chose, and none twice (src/server.stet).
 - **Each request carries its own script's settings,** which no other script can change (src/broker.stet).
 - **A reading goes only to the connection of the script that asked,** and no script is given a reading but one that the broker accepted (src/server.stet).
 - **A reading is logged before it's handed on,** as one line of JSON that's added to the broker's log file. That line has the reading, the script and the request's settings. The logbook only turns a reading into an error if that write fails (src/logbook.stet, src/server.stet).
-- **No request in the queue is overtaken more often than the limit allows.** One only leaves the queue to be given the meter. A request that needs no switch goes first, if the limit lets it. A whole sequence counts as one request, and the count starts when the broker reads the request (src/turns.stet, src/broker.stet).
+- **No request in the queue is overtaken more often than the limit allows.** One only leaves the queue to be given the meter. A request that needs no switch goes first, if the limit lets it. A whole sequence counts as one request, and the count starts when the broker reads the request. That it reads them in the order they came is only tested (src/turns.stet, src/broker.stet).
 - **During a sequence, the helper is only sent that script's commands.** A sequence lasts until its script sends `END` or leaves, or it's called off. `END` only gets `OK` if the script still has the meter. Once it's called off, `READ`, `BEGIN` and that `END` get only errors (src/broker.stet).
-- **Chatter puts off no time limit.** Only a new command starts the helper's time again, and no line from another script starts a sequence's idle time again. When the broker checks a limit that has run out, it acts on it (src/server.stet).
+- **Chatter puts off no time limit.** Only a new command starts the helper's time again, and no line from another script starts a sequence's idle time again. When the broker checks a limit that has run out, it acts on it. That each limit is counted from the right moment is only tested (src/server.stet).
 
 ## What's only tested
 - That the broker wakes in time to check those limits, that every line gets its answer, and that lingering ends.
 - Splitting and parsing lines, and the wording of commands and answers. That each of the helper's lines is heard once and in order, and that a script's lines come from its own pipe.
-- Pairing NAME.in with NAME.out, and writing the rest of an answer that didn't fit in its pipe.
+- Pairing NAME.in with NAME.out, telling that a script has left, and writing the rest of an answer that didn't fit in its pipe.
+- That a folder has only one broker.
 - That a change of range goes before a change of mode, and that the oldest request wins a tie.
-- That a logged line outlasts a crash or a power cut, and that its time is right.
+- That a logged line's time is right, and that it outlasts a crash or a power cut. NOTES.md has one case, after repeated disk errors, where it doesn't.
 - Stopping the helper, signals, the options and `connect`.
 
-src/server.tests and src/crowd.tests run the whole broker in simulated time, with a helper that's late, babbles or dies, and a disk that fails. The scripts in test/ use real pipes and processes, and one runs a hundred scripts at once.
+src/server.tests, src/crowd.tests and src/lobby.tests run the whole broker in simulated time, with a helper that's late, babbles, freezes or dies, and a disk that fails. The scripts in test/ use real pipes and processes, and one runs a hundred scripts at once.
 
 ## What's checked at run time
 That a script's line is only taken when it has no request open, and that a script is only answered when it's owed an answer, are checked on every call. If either failed, the broker would stop.
