@@ -1,6 +1,6 @@
 // The folder where scripts arrive. A script makes the named pipes NAME.in and NAME.out there, and
-// opens them in that order. Once the broker has both open, it removes their names. So no two
-// scripts ever share a pipe, and an answer that one left unread can't reach the next.
+// opens them in that order. Once the broker has both open, it removes their names. So a later
+// script can't open them, and an answer that one left unread can't reach the next.
 import error
 import exec
 import file_watch
