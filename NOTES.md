@@ -1,13 +1,9 @@
 # Notes
 
 ## Open questions
-- **Does a sequence overtake a waiting request once, or once for each of its readings?** A limit on readings would have to break a long sequence, so a whole sequence counts as one request. A script that loops in a sequence therefore keeps all the others waiting for good. A limit on a sequence's length would stop that.
-- **What if a script stalls in the middle of a sequence?** It can't keep the meter for good, or nobody else would get a reading. After `--max-idle` without a line from it, its sequence is called off, and it's told so.
 - **What does the real helper speak?** The spec doesn't say, so README.md sets a protocol. The broker relies on the helper to answer in order, and at most once for each command. If it printed a reading twice, the second could answer another script's `READ`. A `SYNC` before each `READ` would catch that, for one more exchange.
 - **Can the meter's settings change behind the helper's back,** as by a knob, or by switching it off and on? The broker sends a setting only when it has to change, so it would go on giving readings in the wrong mode, and log them under the script's. Sending both before each `READ` would stop that, but is slow on a meter that takes time over a setting it already has.
-- **Does "logs every reading" include one that no script gets?** Today it doesn't. A late one is only reported on standard error, and one that's under way when the broker is stopped is lost. They could be logged with a mark, and no settings.
 - **Must the log survive a failing disk and then a power cut?** If a line can't be synced, and taking it back fails too, a power cut can lose up to 4 KB of later lines, whose readings the scripts have seen. `stet test src/logbook.tests --for 5m` finds this. The cure is to copy the whole log after any failed write, which needs the room, and replaces the file under whoever is following it.
-- **Could two scripts come by the same pipes?** If one ignores a failed `mkfifo` and opens the other's, their lines and answers are mixed, and the broker can't tell. `connect` never does that. A socket in place of pipes would rule it out.
 
 ## Rules that must always hold
 1. A reading goes only to the script that asked for it.
@@ -23,11 +19,11 @@
 - `MODE` and `RANGE` are answered at once, and only reach the meter at the script's next `READ`. If the helper refuses one then, that `READ` gets the error.
 - A `READ` that fails is never repeated by the broker, and doesn't end its sequence.
 - A request gets two tries at resynchronizing or starting the helper, and then an error. The next request tries again.
-- A late reading is dropped. It's reported on standard error and not in the log, since its settings can't be vouched for.
+- A late reading is dropped. It's reported on standard error and not in the log, since its settings can't be vouched for. One that's under way when the broker is stopped isn't logged either.
 - A reading that can't be logged is withheld, and its script gets an error. The log may be moved away at any time, and a new one is then begun.
 - If another program has locked the log, the whole broker waits for up to 5 seconds, and then withholds the reading.
 - After a sequence is called off, its script's `READ`s and `BEGIN`s get an error until it sends `END`, which gets one too.
-- A sequence has no limit on its length, so long as its script keeps talking.
+- A sequence has no limit on its length, so long as its script keeps talking. One that loops keeps all the others waiting.
 - A script that closes its pipes gives up its sequence. If it closes only NAME.out, that's noticed at its next answer. A reading that it had already asked for may still be taken and logged.
 - A script that doesn't read its answers holds up only itself, unless it's in a sequence, where that counts as being idle.
 - A helper's line makes no sense if it isn't UTF-8, or has a tab or another control character inside it.
