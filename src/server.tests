@@ -3,6 +3,7 @@ import net
 import sim
 import tasks
 import server/scenarios { power_loss }
+import ./protocol { Settings }
 import ./workshop { Rig, RigState, Script, is_just_after, with_broker }
 
 with Rig = RigState.new()
@@ -331,5 +332,37 @@ test "whatever kills the broker or fails its disk, each reading that was seen is
     }
 
     if not Sim.has_faults() { expect answers.all(each => each.starts_with("READING ")) }
+  })
+}
+
+test "a meter that was switched off and on is set again for the next script" with scenarios {
+  with_broker("", _ => {
+    var ecg = Script.connect("ecg")
+    ecg.choose("aca", "2")
+    expect ecg.ask("READ") == "READING 0.087 aca 2 #1"
+    Net.close(ecg.commands)
+    Rig.turn_knob(Settings {})
+    _ = Rig.take_commands()
+    _ = tasks.sleep(3s)
+
+    var defib = Script.connect("defib")
+    defib.choose("aca", "2")
+    expect defib.ask("READ") == "READING 0.087 aca 2 #2"
+    expect Rig.take_commands() == ["MODE aca", "RANGE 2", "READ"]
+    expect io.read("readings").contains(`"mode":"aca","range":"2","reading":"0.087 aca 2 #2"`)
+  })
+}
+
+test "a knob that's turned during a pause in a sequence is put back, just once" with scenarios {
+  with_broker("", _ => {
+    var ecg = Script.connect("ecg")
+    ecg.choose("aca", "2")
+    expect ecg.ask("BEGIN") == "OK" and ecg.ask("READ") == "READING 0.087 aca 2 #1"
+    Rig.turn_knob(Settings { mode: :ohms })
+    _ = Rig.take_commands()
+    _ = tasks.sleep(3s)
+    for serial in 2..=4 { expect ecg.ask("READ") == "READING 0.087 aca 2 #{serial}" }
+    expect Rig.take_commands() == ["MODE aca", "RANGE 2", "READ", "READ", "READ"]
+    expect ecg.ask("END") == "OK"
   })
 }

@@ -9,7 +9,7 @@ import streams
 import tasks
 import server/scenarios { HostProcess, becomes_true, start_command }
 import ./main
-import ./protocol { Answer }
+import ./protocol { Answer, Settings }
 import ./simulator { Simulator }
 
 // What the helper does when it gets a command, in place of answering at once.
@@ -22,12 +22,14 @@ pub type Trouble =
   | babbles(Text)  // It prints this line ten times a second, and never answers again.
 
 // What the test and the helper's processes know of each other.
-pub shared port Rig = RigState { plan, trouble_for, kill_helper, kills, note, readings }
+pub shared port Rig = RigState { plan, trouble_for, kill_helper, kills, note, readings, turn_knob, take_knob, note_command, take_commands }
 
 pub type RigState {
   troubles: List<(Text, Trouble)> = [],
   kill_count: Size = 0,
   taken: List<Text> = [],
+  knob: Settings? = none,
+  commands: List<Text> = [],
 }
 
 pub fn RigState.new() -> RigState { RigState {} }
@@ -48,6 +50,18 @@ fn RigState.note(edit self, reading: Str) { @taken.push(reading) }
 // All that the meter has read, in order, whether or not any script got it.
 fn RigState.readings(self) -> List<Text> { @taken }
 
+// Changes the meter's settings behind the helper's back.
+fn RigState.turn_knob(edit self, settings: Settings) { @knob = settings }
+
+fn RigState.take_knob(edit self) -> Settings? { @knob.take() }
+
+fn RigState.note_command(edit self, line: [u8]) {
+  if not line.starts_with("SYNC") { @commands.push(line.utf8_lossy()) }
+}
+
+// What the helper has been sent since the last call, apart from SYNC.
+fn RigState.take_commands(edit self) -> List<Text> { replace(edit @commands, []) }
+
 type Died {}
 
 // Each new helper finds the meter as it is when it's switched on.
@@ -64,6 +78,12 @@ fn helper_main() -> u8 {
 fn answer_commands() {
   var simulator = Simulator.new()
   io.each_stdin_line(line => {
+    Rig.note_command(line)
+    if Rig.take_knob() is some(turned) {
+      _ = simulator.obey(:set_mode(turned.mode))
+      _ = simulator.obey(:set_range(turned.range))
+    }
+
     answer = simulator.obey(protocol.parse_command(line)).0
     if answer is :reading(value) { Rig.note(value) }
     match Rig.trouble_for(line) {
@@ -116,6 +136,10 @@ pub fn Script.hear(edit self, patience: Duration = 1m) -> Text {
 pub fn Script.ask(edit self, line: Str) -> Text {
   @say(line)
   @hear()
+}
+
+pub fn Script.choose(edit self, mode: Str, range: Str) {
+  expect @ask("MODE {mode}") == "OK" and @ask("RANGE {range}") == "OK"
 }
 
 // Whether it's now that long after the start. Each trip through a simulated pipe takes a few
