@@ -29,6 +29,9 @@ Stop the broker with `kill $!`. It exits with 1 if it can't start, and with 2 fo
 | `--timeout` | 5s | How long the helper has for each answer |
 | `--max-idle` | 10m | How long a script may be silent in a sequence, before that's called off |
 | `--linger` | 20ms | How long after a reading to wait for a request that would save a switch |
+| `--trust` | 1s | How long after a reading to rely on the meter's settings. With 0s, both are sent before every `READ` |
+
+The broker can't see the meter's knob, or that it was switched off and on. So if `--trust` or longer has passed since the last reading when a `READ`'s turn comes, the helper has to confirm the script's mode and range again, even in a sequence. **A change that's made while the meter is kept busy goes unnoticed.**
 
 `benchmeter simulate --help` shows how to make the simulated meter slow or late.
 
@@ -47,7 +50,8 @@ Each line gets one answer, in order. Any answer may be `ERROR` and a reason.
 A helper for a real meter speaks the first four on its standard input and output. After a timeout or a nonsensical answer, the broker sends it `SYNC` with a new number, ignores all until that comes back, and sets the mode and range again. If it doesn't come back, the helper is stopped and started anew.
 
 ## What's proved
-- **A late reading never answers another question.** A reading that the broker accepts answers the request's own `READ`, and the meter really had the mode and range that the script chose. One that comes while it's awaited is accepted. This holds however late the helper is, and whatever commands it loses or refuses. It assumes that the helper answers in order and at most once for each, that its `OK` is true, and that nothing else changes the meter's settings, as a knob, a restart of the meter or a broker with another folder would (src/meter_proof.stet).
+- **A late reading never answers another question.** A reading that the broker accepts answers the request's own `READ`, and the meter really had the mode and range that the script chose. One that comes while it's awaited is accepted. This holds however late the helper is, and whatever commands it loses or refuses. It assumes that the helper answers in order and at most once for each, that its `OK` is true, and that nothing else changes the meter's settings while it's kept busy (src/meter_proof.stet).
+- **Whatever is done to the settings during a rest of `--trust` is undone before the next reading,** in a sequence or not. Only a reading that the broker accepts ends a rest. That it's timed from when that reading came, and that a busy meter is sent no needless setting, are only tested (src/meter_proof.stet, src/server.stet).
 - **A helper that has ended isn't relied on.** Any new one is sent `SYNC` first, and both settings before a `READ`. It's sent only the commands that the broker chose, and none twice (src/server.stet).
 - **Each request carries its own script's settings,** which no other script can change (src/broker.stet).
 - **A reading goes only to the connection of the script that asked,** and no script is given a reading but one that the broker accepted (src/server.stet).

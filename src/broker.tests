@@ -24,7 +24,7 @@ fn Workshop.work(edit self) -> List<(ScriptId, Text)> {
   var told = List<(ScriptId, Text)>()
   loop {
     if @broker.start_turn() is some(script) { told.push((script, "begun")) }
-    command = @broker.next_command() else return told
+    command = @broker.next_command(has_rested: false) else return told
     if @broker.hear(@simulator.obey(command).0) is some(outcome) {
       :reading(value) = outcome.result else panic("the simulated meter has no faults")
       told.push((outcome.request.script, value))
@@ -44,7 +44,7 @@ test "each script reads under its own settings, and like settings go together" {
 test "settings and SYNC are answered without the meter" {
   var shop = Workshop.new()
   expect shop.say(ann, "MODE acv") == :ok and shop.say(ann, "SYNC 9") == :synced("9")
-  expect shop.broker.start_turn() is none and shop.broker.next_command() is none
+  expect shop.broker.start_turn() is none and shop.broker.next_command(has_rested: false) is none
 }
 
 test "a new script doesn't inherit the settings of the one before it" {
@@ -211,7 +211,9 @@ fn Chaos.take_step(edit self, step: Int) {
     for edit script in @scripts { script.is_in_sequence = script.id == id }
   }
 
-  if @broker.next_command() is some(command) { @sent.push_back((command, step)) }
+  if @broker.next_command(has_rested: @rng.below(4) == 0) is some(command) {
+    @sent.push_back((command, step))
+  }
 }
 
 test "five scripts at once keep to every rule, whatever the helper does" (seed: u32, spare: u8) {

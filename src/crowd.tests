@@ -227,8 +227,8 @@ fn draw_settings(edit rng: random.Rng) -> Settings {
 test "whatever is done to a resting meter is undone, and a busy one is sent no needless setting" (
   seed: u32,
 ) with scenarios {
-  trust = 1s
-  with_broker("", _ => {
+  (option, trust) = each(("", 1s), ("--trust 0s", 0s), ("--trust 3s", 3s))
+  with_broker(option, _ => {
     var rng = random.new(seed), trusted: Settings? = none
     var scripts: List<Script> = [Script.connect("ecg"), Script.connect("defib")]
     for _ in 0..6 {

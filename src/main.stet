@@ -23,7 +23,8 @@ data Serve {
   max_overtakes: Size = 3,    // how many later requests may go before a waiting one
   timeout: TimeLimit = 5s,    // how long the helper has for each answer
   max_idle: TimeLimit = 10m,  // how long a script may be silent in a sequence
-  linger: Linger = 20ms,      // how long to wait for a request that would save a switch
+  linger: Period = 20ms,      // how long to wait for a request that would save a switch
+  trust: Period = 1s,         // how long after a reading to rely on the meter's settings
 }
 
 data Connect {
@@ -31,7 +32,7 @@ data Connect {
 }
 
 type TimeLimit = Duration where it > 0s, "has to be longer than 0s"
-type Linger = Duration where it >= 0s, "can't be negative"
+type Period = Duration where it >= 0s, "can't be negative"
 
 Benchmeter is cli.Cli
 Serve is cli.Cli { pipes as "--pipes FOLDER", helper as "--helper PROGRAM" }
@@ -56,6 +57,7 @@ fn main() -> u8 {
         timeout: serve.timeout,
         max_idle: serve.max_idle,
         linger: serve.linger,
+        trust: serve.trust,
       }
 
       server.run(serve.pipes.path(), serve.log.path(), helper, options) catch e {

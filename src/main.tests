@@ -28,6 +28,10 @@ test "help, and a wrong command line" with scenarios {
   with_tool(() => {
     expect run_command("--help").stdout.contains("simulate")
     expect run_command("simulate --late-every -1").exit_code == 2
+    for trust in ["-1s", "5"] {
+      expect run_command("serve --pipes bench --log log --helper meter --trust {trust}").exit_code
+        == 2
+    }
   })
 }
 

@@ -20,6 +20,8 @@ pub type Meter {
   pub readonly mode: Mode? = none,
   pub readonly range: Range? = none,
   pub readonly last_token: Size = 0,
+  // Whether a mode or a range has been sent for this job.
+  pub readonly has_sent_setting: Bool = false,
   has_retried: Bool = false,
 }
   // Until the helper is back in step, it's sent nothing but SYNC, and no setting is trusted.
@@ -43,15 +45,20 @@ pub fn Meter.start(edit self, request: Request) {
   require @job is none
 
   @job = request
+  @has_sent_setting = false
   @has_retried = false
 }
 
-// Returns the command to send now, if there is one.
-pub fn Meter.next_command(edit self) -> Command? {
+// Returns the command to send now, if there is one. `has_rested` says that the last reading was so
+// long ago that someone may have touched the meter since.
+pub fn Meter.next_command(edit self, has_rested: Bool) -> Command? {
   claim (result is not none) == old (@job is not none and @asked is none)
 
   if @asked is not none { return none }
   wanted = (try @job).settings
+
+  // The time that a job's own settings take isn't a rest, or a slow meter would never be read.
+  if has_rested and not @has_sent_setting { (@mode, @range) = (none, none) }
   if not @is_in_step {
     @last_token += 1
 
@@ -61,9 +68,11 @@ pub fn Meter.next_command(edit self) -> Command? {
     // The range is set afresh too, so it doesn't matter what a change of mode does to it.
     (@mode, @range) = (none, none)
     @asked = :set_mode(wanted.mode)
+    @has_sent_setting = true
   } else if @range != wanted.range {
     @range = none
     @asked = :set_range(wanted.range)
+    @has_sent_setting = true
   } else {
     @asked = :read
   }

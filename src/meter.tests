@@ -5,8 +5,8 @@ const bo = Request { script: ScriptId(2), settings: Settings { mode: :acv, range
 
 // Expects this command next, and gives it this answer.
 fn Meter.exchange(edit self, command: Str, answer: Str) -> Result? {
-  expect @next_command()?.line() == "{command}\n"
-  expect @next_command() is none
+  expect @next_command(has_rested: false)?.line() == "{command}\n"
+  expect @next_command(has_rested: false) is none
   @hear(protocol.parse_answer(answer))?.result
 }
 
@@ -34,19 +34,19 @@ test "the range is sent again after a change of mode" {
   var meter = set_for_ann()
   meter.start(Request { ..ann, settings: Settings { mode: :ohms, range: :up_to_2 } })
   expect meter.exchange("MODE ohms", "OK") is none
-  expect meter.next_command() == :set_range(:up_to_2)
+  expect meter.next_command(has_rested: false) == :set_range(:up_to_2)
 }
 
 test "after a timeout, all is ignored until the new token comes back" {
   var meter = set_for_ann()
   meter.start(ann)
-  expect meter.next_command() == :read
+  expect meter.next_command(has_rested: false) == :read
   expect meter.lose_step(:timed_out) == Outcome { request: ann, result: :fault(:timed_out) }
 
   meter.start(ann)
   expect meter.exchange("SYNC 2", each("READING late", "ERROR late", "SYNC 1", "?")) is none
-  expect meter.next_command() is none and meter.hear(:synced("2")) is none
-  expect meter.next_command() == :set_mode(:acv)
+  expect meter.next_command(has_rested: false) is none and meter.hear(:synced("2")) is none
+  expect meter.next_command(has_rested: false) == :set_mode(:acv)
 }
 
 test "a refused setting ends the request with no reading, and both settings are sent again" {
@@ -54,7 +54,7 @@ test "a refused setting ends the request with no reading, and both settings are 
   meter.start(bo)
   expect meter.exchange("RANGE 20", "ERROR stuck relay") == :refused("stuck relay")
   meter.start(ann)
-  expect meter.next_command() == :set_mode(:acv)
+  expect meter.next_command(has_rested: false) == :set_mode(:acv)
 }
 
 test "the wrong kind of answer ends the request" {
@@ -68,15 +68,16 @@ test "a line that nobody asked for leads to a SYNC" {
   var meter = set_for_ann()
   expect meter.hear(:reading("again")) is none
   meter.start(ann)
-  expect meter.next_command() == :sync("2")
+  expect meter.next_command(has_rested: false) == :sync("2")
 }
 
 test "each request gets two tries at a SYNC" {
   var meter = Meter.new()
   for tokens in [(1, 2), (3, 4)] {
     meter.start(ann)
-    expect meter.next_command() == :sync("{tokens.0}") and meter.lose_step(:timed_out) is none
-    expect meter.next_command() == :sync("{tokens.1}")
+    expect meter.next_command(has_rested: false) == :sync("{tokens.0}")
+      and meter.lose_step(:timed_out) is none
+    expect meter.next_command(has_rested: false) == :sync("{tokens.1}")
     expect meter.lose_step(:helper_ended)?.result == :fault(:helper_ended)
   }
 }

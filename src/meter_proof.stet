@@ -3,10 +3,10 @@
 //
 // The model takes its commands in order, and answers each at most once. Otherwise it may be as late
 // as it likes, lose or refuse commands, and print nonsense. One that's started anew may find the
-// meter set to anything. Bench's methods may be called in any order, and each of the Broker's
-// methods that changes it has one here.
+// meter set to anything, and so may a request that comes after a rest. Bench's methods may be
+// called in any order, and each of the Broker's methods that changes it has one here.
 import ./broker { Broker }
-import ./meter { Fault, Outcome }
+import ./meter { Fault, Meter, Outcome }
 import ./protocol { Answer, Command, Instruction, Range, Settings }
 import ./turns { Request, ScriptId }
 
@@ -18,6 +18,8 @@ pub type Bench {
   unanswered: List<Question>,
   // What the meter is really set to.
   actual: Settings,
+  // Whether the meter has rested since the last reading that was accepted.
+  has_rested: Bool = false,
 }
   // A Meter that thinks it's in step is right: the helper owes it one answer at most.
   claim if @broker.meter.is_in_step {
@@ -35,9 +37,16 @@ pub type Bench {
     }
   }
 
-  // The Meter is never wrong about a setting.
-  claim @broker.meter.mode is none or @broker.meter.mode == @actual.mode
-  claim @broker.meter.range is none or @broker.meter.range == @actual.range
+  // The Meter can only be wrong about a setting after a rest, and until it next sends one.
+  claim if not (@has_rested and is_unused(@broker.meter)) {
+    (@broker.meter.mode is none or @broker.meter.mode == @actual.mode)
+      and (@broker.meter.range is none or @broker.meter.range == @actual.range)
+  }
+
+// No request has the meter, or nothing but SYNC has been sent for the one that has.
+fn is_unused(state: Meter) -> Bool {
+  state.job is none or (not state.has_sent_setting and state.asked is none | some(:sync(_)))
+}
 
 pub fn Bench.new(max_overtakes: Size, actual: Settings) -> Bench {
   Bench { broker: Broker.new(max_overtakes), unanswered: [], actual }
@@ -66,8 +75,15 @@ pub fn Bench.restart_helper(edit self, found: Settings) {
   if not @broker.meter.is_in_step { (@unanswered, @actual) = ([], found) }
 }
 
+// The time that the settings are trusted for runs out. Unless the meter is in use, someone may have
+// set it to anything.
+pub fn Bench.rest(edit self, found: Settings) {
+  @has_rested = true
+  if is_unused(@broker.meter) { @actual = found }
+}
+
 pub fn Bench.send(edit self) {
-  if @broker.next_command() is some(command) and @broker.meter.job is some(sent_for) {
+  if @broker.next_command(@has_rested) is some(command) and @broker.meter.job is some(sent_for) {
     @unanswered.push(Question { command, sent_for })
   }
 }
@@ -120,5 +136,7 @@ pub fn Bench.handle(edit self, handling: Handling, value: Text, range_left: Rang
     (:answered, :sync(token)) => :synced(token)
   }
 
-  @broker.hear(answer)
+  outcome = @broker.hear(answer)
+  if outcome?.result is some(:reading(_)) { @has_rested = false }
+  outcome
 }

@@ -14,7 +14,13 @@ import ./meter { Fault, Outcome }
 import ./protocol { Answer }
 import ./turns { ScriptId }
 
-pub data Options { max_overtakes: Size, timeout: Duration, max_idle: Duration, linger: Duration }
+pub data Options {
+  max_overtakes: Size,
+  timeout: Duration,
+  max_idle: Duration,
+  linger: Duration,
+  trust: Duration,
+}
 
 type Server {
   options: Options,
@@ -27,6 +33,7 @@ type Server {
   last_command_at: MonotonicTime = MonotonicTime.distant_past(),
   holder_answered_at: MonotonicTime = MonotonicTime.distant_past(),
   last_outcome_at: MonotonicTime = MonotonicTime.distant_past(),
+  last_reading_at: MonotonicTime = MonotonicTime.distant_past(),
 }
   // Only a new command starts the helper's time again, so nothing that's said puts off a timeout.
   claim every method {
@@ -36,6 +43,12 @@ type Server {
   // Only an answer starts a sequence's idle time again. `Server.answer` says whose it has to be.
   claim every method {
     @holder_answered_at == old @holder_answered_at or Connection.answer called
+  }
+
+  // Only a reading that the broker accepted ends the meter's rest.
+  claim every method {
+    @last_reading_at == old @last_reading_at
+      or any Broker.hear(_, _) returned some(outcome) { outcome.result is :reading(_) }
   }
 
 // Serves scripts until the task is canceled.
@@ -144,7 +157,11 @@ fn Server.hear_helper(edit self) {
       Log.line("dropped a reading that was late or wasn't asked for: {value}")
     }
 
-    if @broker.hear(answer) is some(outcome) { @deliver(outcome) }
+    outcome = @broker.hear(answer) else continue
+
+    // The meter is already resting while its reading is logged, which can take seconds.
+    if outcome.result is :reading(_) { @last_reading_at = Clock.monotonic() }
+    @deliver(outcome)
   }
 
   if @answer_deadline() is some(deadline) and Clock.monotonic() >= deadline {
@@ -274,6 +291,12 @@ fn Server.use_meter(edit self) {
       and Helper.send.calls.size + 1 == Broker.next_command.calls.size
   }
 
+  // The broker is told that the meter has rested just when the limit has passed since its reading.
+  claim before Broker.next_command(_, has_rested) {
+    last Clock.monotonic returned now
+      and has_rested == (now >= (old @last_reading_at) + (old @options).trust)
+  }
+
   // A script is only told that its sequence has begun once it has the meter.
   claim before Server.answer(server, id, answer) {
     answer is :error(_) or (answer is :ok and server.broker.holder == id)
@@ -284,7 +307,8 @@ fn Server.use_meter(edit self) {
 
     if @linger_deadline() is some(deadline) and Clock.monotonic() < deadline { return }
     if @broker.start_turn() is some(holder) { @answer(holder, :ok) }
-    command = @broker.next_command() else return
+    has_rested = Clock.monotonic() >= @last_reading_at + @options.trust
+    command = @broker.next_command(has_rested) else return
     @helper.send(command) catch e {
       Log.line("{e}")
       @lose_step(:helper_ended)

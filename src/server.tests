@@ -366,3 +366,50 @@ test "a knob that's turned during a pause in a sequence is put back, just once" 
     expect ecg.ask("END") == "OK"
   })
 }
+
+test "--trust says how long the settings are relied on" with scenarios {
+  all_three: List<Text> = ["MODE ohms", "RANGE auto", "READ"]
+  (trust, pause, commands) =
+    each(("1m", 2s, all_three + ["READ", "READ"]), ("0s", 0s, all_three + all_three + all_three))
+
+  with_broker("--trust {trust}", _ => {
+    var ecg = Script.connect("ecg")
+    expect ecg.ask("MODE ohms") == "OK"
+    for serial in 1..=3 {
+      expect ecg.ask("READ") == "READING 0.142 ohms auto #{serial}"
+      _ = tasks.sleep(pause)
+    }
+
+    expect Rig.take_commands() == commands
+  })
+}
+
+test "turns are chosen by the settings last confirmed, even if they aren't trusted" with scenarios {
+  with_broker("--trust 0s", _ => {
+    var ecg = Script.connect("ecg"), defib = Script.connect("defib"), pump = Script.connect("pump")
+    ecg.choose("aca", "2")
+    defib.choose("ohms", "auto")
+    pump.choose("aca", "2")
+    Rig.plan("READ", :late(1s))
+    ecg.say("READ")
+    _ = tasks.sleep(100ms)
+    defib.say("READ")
+    _ = tasks.sleep(100ms)
+    expect pump.ask("READ") == "READING 0.087 aca 2 #2"
+    expect ecg.hear() == "READING 0.087 aca 2 #1" and defib.hear() == "READING 0.142 ohms auto #3"
+    expect Rig.take_commands().join(", ")
+      == "MODE aca, RANGE 2, READ, MODE aca, RANGE 2, READ, MODE ohms, RANGE auto, READ"
+  })
+}
+
+test "neither a slow reading nor a slow change of range counts as a rest" with scenarios {
+  with_broker("", _ => {
+    var ecg = Script.connect("ecg")
+    Rig.plan("READ", :late(3s))
+    expect ecg.ask("READ") == "READING 4.998 dcv auto #1"
+    _ = Rig.take_commands()
+    Rig.plan("RANGE", :late(3s))
+    expect ecg.ask("RANGE 20") == "OK" and ecg.ask("READ") == "READING 4.998 dcv 20 #2"
+    expect Rig.take_commands() == ["RANGE 20", "READ"]
+  })
+}

@@ -22,7 +22,18 @@ pub type Trouble =
   | babbles(Text)  // It prints this line ten times a second, and never answers again.
 
 // What the test and the helper's processes know of each other.
-pub shared port Rig = RigState { plan, trouble_for, kill_helper, kills, note, readings, turn_knob, take_knob, note_command, take_commands }
+pub shared port Rig = RigState {
+  plan,
+  trouble_for,
+  kill_helper,
+  kills,
+  note,
+  readings,
+  turn_knob,
+  take_knob,
+  note_command,
+  take_commands,
+}
 
 pub type RigState {
   troubles: List<(Text, Trouble)> = [],
