@@ -1,8 +1,10 @@
 import io
+import json
 import net
 import sim
 import tasks
 import server/scenarios { power_loss }
+import ./logbook { Entry }
 import ./protocol { Settings }
 import ./workshop { Rig, RigState, Script, is_just_after, with_broker }
 
@@ -411,5 +413,39 @@ test "neither a slow reading nor a slow change of range counts as a rest" with s
     Rig.plan("RANGE", :late(3s))
     expect ecg.ask("RANGE 20") == "OK" and ecg.ask("READ") == "READING 4.998 dcv 20 #2"
     expect Rig.take_commands() == ["RANGE 20", "READ"]
+  })
+}
+
+fn logged() -> List<Text> {
+  io.read_text("readings").lines().map(line => {
+    entry = json.decode<Entry>(line)
+    "{entry.script} {entry.reading}"
+  })
+}
+
+test "a reading that's printed twice doesn't answer the script that's waiting" with scenarios {
+  with_broker("", broker => {
+    var ecg = Script.connect("ecg"), defib = Script.connect("defib")
+    ecg.choose("aca", "2")
+    defib.choose(each("aca", "ohms"), "2")
+    Rig.plan("READ", :prints(["READING 0.087", "READING 0.087"]))
+    Rig.plan("READ", :prints(["READING 0.450"]))
+    ecg.say("READ")
+    _ = tasks.sleep(5ms)
+    expect defib.ask("READ") == "READING 0.450" and ecg.hear() == "READING 0.087"
+    expect logged() == ["ecg 0.087", "defib 0.450"]
+    expect broker.stderr().count("dropped a reading") == 1
+  })
+}
+
+test "two true readings may have the same text" with scenarios {
+  with_broker("", broker => {
+    var ecg = Script.connect("ecg")
+    for _ in 0..2 {
+      Rig.plan("READ", :prints(["READING 0.087"]))
+      expect ecg.ask("READ") == "READING 0.087"
+    }
+
+    expect logged() == ["ecg 0.087", "ecg 0.087"] and not broker.stderr().contains("dropped")
   })
 }
