@@ -129,20 +129,26 @@ fn plan_troubles(edit rng: random.Rng) -> Int {
   harmful
 }
 
+fn run_testers(count: Int, edit rng: random.Rng) -> List<Tester> {
+  var testers = List<Tester>()
+  for connection in 1..=count {
+    name = "script{connection}"
+    script = Script.connect(name)
+    testers.push(Tester { name, connection, script, rng: random.new(u32(rng.below(1 << 30))) })
+  }
+
+  tasks.each(edit testers, (_, tester) => tester.work())
+  testers
+}
+
 type Limit = Int where 0 <= it <= 2
 
 test "five scripts at once keep to every rule, through the whole broker" (seed: u32, limit: Limit)
     with scenarios {
   with_broker("--timeout 1s --max-overtakes {limit}", _ => {
-    var rng = random.new(seed), testers = List<Tester>()
+    var rng = random.new(seed)
     harmful = plan_troubles(edit rng)
-    for connection in 1..=5 {
-      name = "script{connection}"
-      script = Script.connect(name)
-      testers.push(Tester { name, connection, script, rng: random.new(u32(rng.below(1 << 30))) })
-    }
-
-    tasks.each(edit testers, (_, tester) => tester.work())
+    testers = run_testers(5, edit rng)
 
     // No reading went to two scripts, and the log has no others. A trouble costs one at most.
     readings = testers.flat_map(tester => tester.readings)
@@ -158,6 +164,25 @@ test "five scripts at once keep to every rule, through the whole broker" (seed: 
     for tester in testers {
       expect tester.reserved.all(at => tester.readings.has(at) or not readings.has(at))
     }
+  })
+}
+
+test "however often and late the helper repeats its readings, each READ gets its own" (seed: u32)
+    with scenarios {
+  with_broker("", broker => {
+    var rng = random.new(seed)
+    repeats = List.filled_by(36, _ => rng.below(3))
+    for times in repeats {
+      Rig.plan("READ", :repeats(times, [0s, 50ms, 700ms][rng.below(3)]))
+    }
+
+    testers = run_testers(1 + rng.below(3), edit rng)
+    _ = tasks.sleep(2s)
+
+    taken = Rig.readings().size
+    expect testers.all(tester => tester.errors == 0) and logged().size == taken
+    expect testers.flat_map(tester => tester.readings).sorted() == List.filled_by(taken, at => at)
+    expect broker.stderr().count("dropped a reading") == repeats[..taken].sum()
   })
 }
 

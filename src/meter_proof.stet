@@ -1,10 +1,11 @@
-// Proves that a late reading never answers another question, by joining the real Broker to a model
-// of an unreliable helper. The program doesn't run this module.
+// Proves that a late or repeated reading never answers another question, by joining the real Broker
+// to a model of an unreliable helper. The program doesn't run this module.
 //
-// The model takes its commands in order, and answers each at most once. Otherwise it may be as late
-// as it likes, lose or refuse commands, and print nonsense. One that's started anew may find the
-// meter set to anything, and so may a request that comes after a rest. Bench's methods may be
-// called in any order, and each of the Broker's methods that changes it has one here.
+// The model takes its commands in order, and answers each at most once, though it may repeat a
+// reading until it answers a later command. Otherwise it may be as late as it likes, lose or refuse
+// commands, and print nonsense. One that's started anew may find the meter set to anything, and so
+// may a request that comes after a rest. Bench's methods may be called in any order, and each of
+// the Broker's methods that changes it has one here.
 import ./broker { Broker }
 import ./meter { Fault, Meter, Outcome }
 import ./protocol { Answer, Command, Instruction, Range, Settings }
@@ -20,6 +21,8 @@ pub type Bench {
   actual: Settings,
   // Whether the meter has rested since the last reading that was accepted.
   has_rested: Bool = false,
+  // The helper's latest answer, if that was a reading.
+  repeatable: Text? = none,
 }
   // A Meter that thinks it's in step is right: the helper owes it one answer at most.
   claim if @broker.meter.is_in_step {
@@ -72,7 +75,7 @@ pub fn Bench.start_turn(edit self) { _ = @broker.start_turn() }
 
 // The server proves that it only starts a helper while the Meter is out of step.
 pub fn Bench.restart_helper(edit self, found: Settings) {
-  if not @broker.meter.is_in_step { (@unanswered, @actual) = ([], found) }
+  if not @broker.meter.is_in_step { (@unanswered, @actual, @repeatable) = ([], found, none) }
 }
 
 // The time that the settings are trusted for runs out. Unless the meter is in use, someone may have
@@ -98,6 +101,13 @@ pub fn Bench.print_nonsense(edit self) -> Outcome? {
   claim result?.result is not some(:reading(_))
 
   @broker.hear(none)
+}
+
+pub fn Bench.repeat_reading(edit self) -> Outcome? {
+  // It answers nothing, and changes nothing, so it costs no request its reading.
+  claim result is none and identical(@broker, old @broker)
+
+  @broker.hear(:reading(try @repeatable))
 }
 
 // A command that's lost or refused may have been carried out or not. A change of mode may leave
@@ -136,6 +146,7 @@ pub fn Bench.handle(edit self, handling: Handling, value: Text, range_left: Rang
     (:answered, :sync(token)) => :synced(token)
   }
 
+  @repeatable = if answer is :reading(_) { value } else { none }
   outcome = @broker.hear(answer)
   if outcome?.result is some(:reading(_)) { @has_rested = false }
   outcome

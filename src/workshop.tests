@@ -20,6 +20,7 @@ pub type Trouble =
   | dies
   | freezes        // It closes nothing, answers nothing, and ignores SIGTERM.
   | babbles(Text)  // It prints this line ten times a second, and never answers again.
+  | repeats(times: Int, gap: Duration)  // It answers, and then prints that again.
   | prints(List<Text>)  // It prints these lines, 50 ms apart, before it reads its next command.
 
 // What the test and the helper's processes know of each other.
@@ -106,6 +107,10 @@ fn answer_commands() {
       some(:dies) => fail Died {}
       some(:freezes) => sockets.ignore_signals([:term], () => { _ = tasks.sleep(forever) })
       some(:babbles(text)) => while tasks.sleep(100ms) is :woke { io.write_stdout("{text}\n") }
+      some(:repeats(times, gap)) => for _ in 0..times {
+        io.write_stdout(answer.line())
+        _ = tasks.sleep(gap)
+      }
       some(:prints(lines)) => {
         for at, text in lines {
           if at > 0 { _ = tasks.sleep(50ms) }
