@@ -1,7 +1,6 @@
 # Notes
 
 ## Open questions
-- **What does the real helper speak?** The spec doesn't say, so README.md sets a protocol. The broker relies on the helper to answer in order, and at most once for each command. If it printed a reading twice, the second could answer another script's `READ`. A `SYNC` before each `READ` would catch that, for one more exchange.
 - **Must the log survive a failing disk and then a power cut?** If a line can't be synced, and taking it back fails too, a power cut can lose up to 4 KB of later lines, whose readings the scripts have seen. `stet test src/logbook.tests --for 5m` finds this. The cure is to copy the whole log after any failed write, which needs the room, and replaces the file under whoever is following it.
 
 ## Rules that must always hold
@@ -12,6 +11,7 @@
 5. After a timeout, the helper is resynchronized before it's used again, so a late reading never answers another question.
 6. A reading is in the log, with its settings, before its script sees it.
 7. After the meter has rested for `--trust`, no reading is taken until its script's mode and range have been confirmed again.
+8. A reading answers only the `READ` that it was taken for, even if the helper prints it twice.
 
 ## Other rules
 - A request joins the queue when the broker reads it, which is once its script's earlier lines have been answered. Those that come while the broker waits for the log or stops a helper are queued in the order that their scripts began to write. Those that come at the same instant are queued in no promised order.
@@ -20,8 +20,9 @@
 - The meter's rest is counted from when its last reading came, so it includes any wait for the log, and for the helper to answer `SYNC`. The time that a `READ`'s own settings take doesn't count.
 - Turns are chosen by the settings last confirmed, even after a rest.
 - A `READ` that fails is never repeated by the broker, and doesn't end its sequence.
-- A request gets two tries at resynchronizing or starting the helper, and then an error. The next request tries again.
+- A request gets two tries at resynchronizing or starting the helper, and then an error. The `SYNC` between two readings counts as one. The next request tries again.
 - A late reading is dropped. It's reported on standard error and not in the log, since its settings can't be vouched for. One that's under way when the broker is stopped isn't logged either.
+- A repeated reading is dropped and reported in the same way, and the settings stay trusted. A spare reading with any other text makes no sense.
 - A reading that can't be logged is withheld, and its script gets an error. The log may be moved away at any time, and a new one is then begun.
 - If another program has locked the log, the whole broker waits for up to 5 seconds, and then withholds the reading.
 - After a sequence is called off, its script's `READ`s and `BEGIN`s get an error until it sends `END`, which gets one too.

@@ -49,8 +49,16 @@ Each line gets one answer, in order. Any answer may be `ERROR` and a reason.
 
 A helper for a real meter speaks the first four on its standard input and output. After a timeout or a nonsensical answer, the broker sends it `SYNC` with a new number, ignores all until that comes back, and sets the mode and range again. If it doesn't come back, the helper is stopped and started anew.
 
+The helper may print a reading more than once. The broker drops each repeat, and reports it on standard error. To tell a repeat from a new reading with the same text, it always has the helper answer something between a reading and the next `READ`, which is a `SYNC` if no setting is due.
+
+The broker still assumes this of a helper:
+- It answers its commands in order, and prints no answer twice but a reading.
+- It only repeats a reading before it answers any later command. A repeat that came after that could pass for the next reading.
+- Its `OK` is true, and it takes a new reading for each `READ`.
+- It passes each `MODE` and `RANGE` on to the meter, even if it believes that the meter has that setting already.
+
 ## What's proved
-- **A late reading never answers another question.** A reading that the broker accepts answers the request's own `READ`, and the meter really had the mode and range that the script chose. One that comes while it's awaited is accepted. This holds however late the helper is, and whatever commands it loses or refuses. It assumes that the helper answers in order and at most once for each, that its `OK` is true, and that nothing else changes the meter's settings while it's kept busy (src/meter_proof.stet).
+- **A late or repeated reading never answers another question.** A reading that the broker accepts answers the request's own `READ`, and the meter really had the mode and range that the script chose. One that comes while it's awaited is accepted. This holds however late the helper is, and whatever commands it loses or refuses. A repeat changes nothing in the broker, so it causes no error. This assumes a helper as described above, and that nothing else changes the meter's settings while it's kept busy (src/meter_proof.stet).
 - **Whatever is done to the settings during a rest of `--trust` is undone before the next reading,** in a sequence or not. Only a reading that the broker accepts ends a rest. That it's timed from when that reading came, and that a busy meter is sent no needless setting, are only tested (src/meter_proof.stet, src/server.stet).
 - **A helper that has ended isn't relied on.** Any new one is sent `SYNC` first, and both settings before a `READ`. It's sent only the commands that the broker chose, and none twice (src/server.stet).
 - **Each request carries its own script's settings,** which no other script can change (src/broker.stet).
@@ -69,7 +77,7 @@ A helper for a real meter speaks the first four on its standard input and output
 - That a logged line's time is right, and that it outlasts a crash or a power cut. NOTES.md has one case, after repeated disk errors, where it doesn't.
 - Stopping the helper, signals, the options and `connect`.
 
-src/server.tests, src/crowd.tests and src/lobby.tests run the whole broker in simulated time, with a helper that's late, babbles, freezes or dies, and a disk that fails. The scripts in test/ use real pipes and processes, and one runs a hundred scripts at once.
+src/server.tests, src/crowd.tests and src/lobby.tests run the whole broker in simulated time, with a helper that's late, repeats itself, babbles, freezes or dies, a meter whose knob is turned, and a disk that fails. The scripts in test/ use real pipes and processes, and one runs a hundred scripts at once.
 
 ## What's checked at run time
 That a script's line is only taken when it has no request open, and that a script is only answered when it's owed an answer, are checked on every call. If either failed, the broker would stop.

@@ -19,14 +19,16 @@ pub type Meter {
   // What the helper has confirmed, or none if that's in doubt.
   pub readonly mode: Mode? = none,
   pub readonly range: Range? = none,
+  // The last reading, until the helper answers a later command. It may print that again till then.
+  pub readonly repeatable: Text? = none,
   pub readonly last_token: Size = 0,
   // Whether a mode or a range has been sent for this job.
   pub readonly has_sent_setting: Bool = false,
   has_retried: Bool = false,
 }
   // Until the helper is back in step, it's sent nothing but SYNC, and no setting is trusted.
-  claim if @asked is some(command) { @job is not none and (command is :sync(_)) != @is_in_step }
-  claim @is_in_step or (@mode is none and @range is none)
+  claim if @asked is some(command) { @job is not none and (@is_in_step or command is :sync(_)) }
+  claim @is_in_step or (@mode is none and @range is none and @repeatable is none)
 
   // A setting that's being changed isn't trusted either.
   claim if @asked is some(:set_mode(_)) { @mode is none and @range is none }
@@ -36,6 +38,9 @@ pub type Meter {
   claim if @asked is some(:read) and @job is some(job) {
     @mode == job.settings.mode and @range == job.settings.range
   }
+
+  // A new reading may have the same text as the last, so READ waits until no repeat can come.
+  claim if @asked is some(:read) { @repeatable is none }
 
 pub fn Meter.new() -> Meter { Meter {} }
 
@@ -59,7 +64,9 @@ pub fn Meter.next_command(edit self, has_rested: Bool) -> Command? {
 
   // The time that a job's own settings take isn't a rest, or a slow meter would never be read.
   if has_rested and not @has_sent_setting { (@mode, @range) = (none, none) }
-  if not @is_in_step {
+
+  // Any answer marks the end of a reading's repeats. If no setting is due, SYNC gets one.
+  if not @is_in_step or (@repeatable is not none and @settings() == wanted) {
     @last_token += 1
 
     // allow(slow-guard): the token has 17 digits at most.
@@ -92,11 +99,17 @@ pub fn Meter.hear(edit self, answer: Answer?) -> Outcome? {
     return none
   }
 
+  if answer is some(:reading(value)) and @repeatable == value { return none }
+  @repeatable = none
   match (@asked, answer) {
+    (some(:sync(sent)), some(:synced(token))) if token == sent => {}
     (some(:set_mode(mode)), some(:ok)) => @mode = mode
     (some(:set_range(range)), some(:ok)) => @range = range
-    (some(:read), some(:reading(value))) => return @finish(:reading(value))
-    (some(_), some(:error(reason))) => {
+    (some(:read), some(:reading(value))) => {
+      (@asked, @repeatable) = (none, value)
+      return @finish(:reading(value))
+    }
+    (some(:set_mode(_) | :set_range(_) | :read), some(:error(reason))) => {
       (@asked, @mode, @range) = (none, none, none)
       return @finish(:refused(reason))
     }
@@ -115,6 +128,7 @@ pub fn Meter.lose_step(edit self, fault: Fault) -> Outcome? {
   may_retry = @asked is none | some(:sync(_)) and not @has_retried
   (@asked, @mode, @range) = (none, none, none)
   @is_in_step = false
+  @repeatable = none
   @has_retried = true
   if may_retry { none } else { @finish(:fault(fault)) }
 }

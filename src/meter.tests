@@ -24,6 +24,7 @@ fn set_for_ann() -> Meter {
 test "only the settings that differ are sent" {
   var meter = set_for_ann()
   meter.start(ann)
+  expect meter.exchange("SYNC 2", "SYNC 2") is none
   expect meter.exchange("READ", "READING 2") == :reading("2")
   meter.start(bo)
   expect meter.exchange("RANGE 20", "OK") is none
@@ -40,12 +41,13 @@ test "the range is sent again after a change of mode" {
 test "after a timeout, all is ignored until the new token comes back" {
   var meter = set_for_ann()
   meter.start(ann)
+  expect meter.exchange("SYNC 2", "SYNC 2") is none
   expect meter.next_command(has_rested: false) == :read
   expect meter.lose_step(:timed_out) == Outcome { request: ann, result: :fault(:timed_out) }
 
   meter.start(ann)
-  expect meter.exchange("SYNC 2", each("READING late", "ERROR late", "SYNC 1", "?")) is none
-  expect meter.next_command(has_rested: false) is none and meter.hear(:synced("2")) is none
+  expect meter.exchange("SYNC 3", each("READING late", "ERROR late", "SYNC 2", "?")) is none
+  expect meter.next_command(has_rested: false) is none and meter.hear(:synced("3")) is none
   expect meter.next_command(has_rested: false) == :set_mode(:acv)
 }
 
@@ -60,7 +62,7 @@ test "a refused setting ends the request with no reading, and both settings are 
 test "the wrong kind of answer ends the request" {
   var meter = set_for_ann()
   meter.start(bo)
-  expect meter.exchange("RANGE 20", each("READING 1", "SYNC 1", "?")) == :fault(:garbled)
+  expect meter.exchange("RANGE 20", each("READING 2", "SYNC 1", "?")) == :fault(:garbled)
   expect not meter.is_in_step
 }
 
@@ -80,4 +82,19 @@ test "each request gets two tries at a SYNC" {
     expect meter.next_command(has_rested: false) == :sync("{tokens.1}")
     expect meter.lose_step(:helper_ended)?.result == :fault(:helper_ended)
   }
+}
+
+test "a reading only counts as a repeat until the helper has answered something else" {
+  var meter = set_for_ann()
+  meter.start(Request { ..ann, settings: Settings { mode: :ohms } })
+  expect meter.exchange("MODE ohms", "READING 1") is none and meter.hear(:ok) is none
+  expect meter.exchange("RANGE auto", "READING 1") == :fault(:garbled)
+}
+
+test "a wrong answer to the SYNC between two readings leads to another, and not to an error" {
+  var meter = set_for_ann()
+  meter.start(ann)
+  expect meter.exchange("SYNC 2", each("READING 2", "ERROR busy", "OK", "SYNC 1", "?")) is none
+  expect meter.exchange("SYNC 3", "SYNC 3") is none
+  expect meter.next_command(has_rested: false) == :set_mode(:acv)
 }

@@ -31,6 +31,9 @@ pub type Bench {
     }
   }
 
+  // It also knows which reading may be repeated.
+  claim if @broker.meter.is_in_step { @broker.meter.repeatable == @repeatable }
+
   // The latest token can only come back once nothing else is owed.
   claim every at, question in @unanswered {
     if question.command is :sync(token) {

@@ -11,7 +11,7 @@ import ./inflow { Line }
 import ./lobby { Lobby }
 import ./logbook { Logbook }
 import ./meter { Fault, Outcome }
-import ./protocol { Answer }
+import ./protocol { Answer, Command }
 import ./turns { ScriptId }
 
 pub data Options {
@@ -51,11 +51,18 @@ type Server {
       or any Broker.hear(_, _) returned some(outcome) { outcome.result is :reading(_) }
   }
 
+// The command is a SYNC that the broker gave while it was out of step.
+spec fn is_resync(command: Command) -> Bool {
+  command is :sync(_)
+    and last Broker.next_command(state, _) returned _
+    and not state.meter.is_in_step
+}
+
 // Serves scripts until the task is canceled.
 pub fn run(pipes: Path, log: Path, helper_command: exec.Command, options: Options) {
   // A new helper may find the meter set to anything. So one is only started while the broker is out
   // of step, which makes it send SYNC and then both settings.
-  claim before Helper.send(helper, command) { helper.is_running() or command is :sync(_) }
+  claim before Helper.send(helper, command) { helper.is_running() or is_resync(command) }
   claim never uses helper.launch except [Helper.start, Helper.send]
   claim Helper.start.calls.size <= 1
 
@@ -283,7 +290,7 @@ fn Server.use_meter(edit self) {
   proved require @knows_helper()
   claim @knows_helper()
 
-  claim before Helper.send(helper, command) { helper.is_running() or command is :sync(_) }
+  claim before Helper.send(helper, command) { helper.is_running() or is_resync(command) }
 
   // The helper is sent each command that the broker gives, once, and no others.
   claim before Helper.send(_, command) {

@@ -449,3 +449,16 @@ test "two true readings may have the same text" with scenarios {
     expect logged() == ["ecg 0.087", "ecg 0.087"] and not broker.stderr().contains("dropped")
   })
 }
+
+test "the meter rests while the helper is slow to answer the SYNC between two readings"
+    with scenarios {
+  with_broker("", _ => {
+    var ecg = Script.connect("ecg")
+    expect ecg.ask("READ") == "READING 4.998 dcv auto #1"
+    Rig.plan("SYNC", :late(3s))
+    ecg.say("READ")
+    _ = tasks.sleep(2s)
+    Rig.turn_knob(Settings { mode: :ohms })
+    expect ecg.hear() == "READING 4.998 dcv auto #2"
+  })
+}

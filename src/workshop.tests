@@ -18,7 +18,7 @@ pub type Trouble =
   | stays_silent
   | refuses
   | dies
-  | freezes        // It closes nothing, answers nothing, and ignores SIGTERM.
+  | freezes  // It closes nothing, answers nothing, and ignores SIGTERM.
   | babbles(Text)  // It prints this line ten times a second, and never answers again.
   | repeats(times: Int, gap: Duration)  // It answers, and then prints that again.
   | prints(List<Text>)  // It prints these lines, 50 ms apart, before it reads its next command.
