@@ -54,3 +54,35 @@ test "whatever the disk does, every reading that's handed on is in the log" {
   Disk.restart(Sim.below(9))
   for value in handed_on { expect io.read("log").contains("\"reading\":\"{value}\"") }
 }
+
+const withheld = Answer.error("the reading couldn't be logged")
+
+// The next line can't be synced, and then can't be taken back.
+fn fail_sync_and_cut() {
+  Fs.failing_syncs = 1
+  Disk.truncate_and_reopen.answer_next(:failed(:other))
+}
+
+test "a line that can't be synced or taken back doesn't cost later ones in a power cut" {
+  logbook = Logbook.open("log")
+  fail_sync_and_cut()
+  expect logbook.take_reading("1") == withheld
+  for value in ["2", "3"] { expect logbook.take_reading(value) == :reading(value) }
+  Disk.restart(each(0..10))
+  expect io.read("log").contains(`"reading":"2"`)
+  expect logged().map(entry => entry.reading) == ["2", "3"]
+}
+
+test "a log of 1 MB that has filled its disk goes on in the same file once 8 KB is free" {
+  earlier = "an earlier line\n".repeat(1 << 16)
+  io.save("log", earlier)
+  file = io.open("log")
+  logbook = Logbook.open("log")
+  Fs.free_bytes = each(0, 50)
+  expect logbook.take_reading("1") == withheld
+  Fs.free_bytes = 8192
+  expect logbook.take_reading("2") == :reading("2")
+  contents = file.read_all()
+  expect contents.starts_with(earlier)
+  expect json.decode<Entry>(contents[earlier.size..]).reading == "2"
+}
