@@ -1,3 +1,4 @@
+import random
 import sim
 import system { FakeDisk, FakeLog }
 import ./protocol { Settings }
@@ -85,4 +86,56 @@ test "a log of 1 MB that has filled its disk goes on in the same file once 8 KB 
   contents = file.read_all()
   expect contents.starts_with(earlier)
   expect json.decode<Entry>(contents[earlier.size..]).reading == "2"
+}
+
+// Takes a reading while the disk fails some of its syncs and other calls, and may fill up.
+fn Logbook.take_reading_with_faults(self, value: Str, edit rng: random.Rng) -> Answer {
+  Fs.failing_syncs = rng.below(3)
+  for _ in 0..rng.below(5) { Fs.failing_calls.push(rng.below([3, 25][rng.below(2)])) }
+  if rng.below(5) == 0 { Fs.free_bytes = rng.below(200) }
+  answer = @take_reading(value)
+  (Fs.failing_syncs, Fs.failing_calls, Fs.free_bytes) = (0, [], 1 << 30)
+  answer
+}
+
+const note = "another program's line\n"
+
+test "after any run of disk errors the log recovers, and a power cut takes nothing that was seen" (
+  seed: u32,
+) {
+  var rng = random.new(seed)
+  for _ in 0..20 {
+    // The log may end with a torn line, and anywhere in a block of the disk.
+    size = [0, 4095, 4096, 3800 + rng.below(300)][rng.below(4)]
+    io.save("log", "x".repeat(size) + if rng.below(2) == 0 { "\n" } else { "" })
+    io.save("moved", "")
+    Fs.truncate_always_writes = rng.below(2) == 0
+    logbook = Logbook.open("log")
+    var seen = List<Text>()
+    moved_at = rng.below(20)
+    for step in 0..8 {
+      if step == moved_at { io.rename("log", "moved") }
+      if rng.below(8) == 0 { io.append_lines("log", note) }
+      if rng.below(4) == 0 { Fs.drop_cache() }
+      notes = both_logs().count(note)
+      if rng.below(3) == 0 {
+        expect logbook.take_reading("{step}") == :reading("{step}")
+        seen.push("{step}")
+      } else if logbook.take_reading_with_faults("{step}", edit rng) is :reading(value) {
+        seen.push(value)
+      }
+
+      expect both_logs().count(note) == notes
+    }
+
+    Disk.restart(rng.below(9))
+    kept = both_logs().lines().filter_map(line => json.try_decode<Entry>(line)?.reading)
+    for value in seen { expect kept.has(value) }
+    expect both_logs().contains("x".repeat(size))
+  }
+}
+
+fn both_logs() -> Text {
+  concat([io.read("moved"), "\n", io.read("log") catch io.Error { reason: :missing, .. } { [] }])
+    .utf8_lossy()
 }
