@@ -1,7 +1,7 @@
 # Notes
 
 ## Open questions
-- **Must the log survive a failing disk and then a power cut?** If a line can't be synced, and taking it back fails too, a power cut can lose up to 4 KB of later lines, whose readings the scripts have seen. `stet test src/logbook.tests --for 5m` finds this. The cure is to copy the whole log after any failed write, which needs the room, and replaces the file under whoever is following it.
+None.
 
 ## Rules that must always hold
 1. A reading goes only to the script that asked for it.
@@ -12,6 +12,7 @@
 6. A reading is in the log, with its settings, before its script sees it.
 7. After the meter has rested for `--trust`, no reading is taken until its script's mode and range have been confirmed again.
 8. A reading answers only the `READ` that it was taken for, even if the helper prints it twice.
+9. A reading that a script has seen is in the log, even after disk errors and a power cut. README.md gives the limit.
 
 ## Other rules
 - A request joins the queue when the broker reads it, which is once its script's earlier lines have been answered. Those that come while the broker waits for the log or stops a helper are queued in the order that their scripts began to write. Those that come at the same instant are queued in no promised order.

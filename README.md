@@ -57,13 +57,18 @@ The broker still assumes this of a helper:
 - Its `OK` is true, and it takes a new reading for each `READ`.
 - It passes each `MODE` and `RANGE` on to the meter, even if it believes that the meter has that setting already.
 
+## When the disk fails
+A reading that can't be logged is withheld, and its script gets an error. What the failed write left in the log could make a power cut lose the lines after it, so the broker cuts that off, and withholds all readings until it has. It tries at once, at each later reading, and when it stops. That needs no copy of the log. If another program has put its own lines in the log meanwhile, nothing is cut. The broker then adds a blank line of 4 KB to get past the damage, so the withheld reading's line may stay.
+
+**Only the broker that saw a write fail knows of the damage.** If it's killed before it has repaired the log, or it stops or fails to start while the disk is still failing, a power cut can lose the first 4 KB that the next broker adds. The same goes for what another program adds before the repair. So if a broker ends after a disk error, move its log away before you start the next.
+
 ## What's proved
 - **A late or repeated reading never answers another question.** A reading that the broker accepts answers the request's own `READ`, and the meter really had the mode and range that the script chose. One that comes while it's awaited is accepted. This holds however late the helper is, and whatever commands it loses or refuses. A repeat changes nothing in the broker, so it causes no error. This assumes a helper as described above, and that nothing else changes the meter's settings while it's kept busy (src/meter_proof.stet).
 - **Whatever is done to the settings during a rest of `--trust` is undone before the next reading,** in a sequence or not. Only a reading that the broker accepts ends a rest. That it's timed from when that reading came, and that a busy meter is sent no needless setting, are only tested (src/meter_proof.stet, src/server.stet).
 - **A helper that has ended isn't relied on.** Any new one is sent `SYNC` first, and both settings before a `READ`. It's sent only the commands that the broker chose, and none twice (src/server.stet).
 - **Each request carries its own script's settings,** which no other script can change (src/broker.stet).
 - **A reading goes only to the connection of the script that asked,** and no script is given a reading but one that the broker accepted (src/server.stet).
-- **A reading is logged before it's handed on,** as one line of JSON that's added to the broker's log file. That line has the reading, the script and the request's settings. The logbook only turns a reading into an error if that write fails (src/logbook.stet, src/server.stet).
+- **A reading is logged before it's handed on,** as one line of JSON that's added to the broker's log file. That line has the reading, the script and the request's settings. The logbook only turns a reading into an error if logging it fails. After a failed write, it adds no line until a repair has succeeded. That the repair makes the log safe is only tested (src/logbook.stet, src/server.stet).
 - **No request in the queue is overtaken more often than the limit allows.** One only leaves the queue to be given the meter. A request that needs no switch goes first, if the limit lets it. A whole sequence counts as one request, and the count starts when the broker reads the request. That it reads them in the order they came is only tested (src/turns.stet, src/broker.stet).
 - **During a sequence, the helper is only sent that script's commands.** A sequence lasts until its script sends `END` or leaves, or it's called off. `END` only gets `OK` if the script still has the meter. Once it's called off, `READ`, `BEGIN` and that `END` get only errors (src/broker.stet).
 - **Chatter puts off no time limit.** Only a new command starts the helper's time again, and no line from another script starts a sequence's idle time again. When the broker checks a limit that has run out, it acts on it. That each limit is counted from the right moment is only tested (src/server.stet).
@@ -74,7 +79,7 @@ The broker still assumes this of a helper:
 - Pairing NAME.in with NAME.out, telling that a script has left, and writing the rest of an answer that didn't fit in its pipe.
 - That a folder has only one broker.
 - That a change of range goes before a change of mode, and that the oldest request wins a tie.
-- That a logged line's time is right, and that it outlasts a crash or a power cut. NOTES.md has one case, after repeated disk errors, where it doesn't.
+- That a logged line's time is right, and that it outlasts a crash or a power cut, even after disk errors. That the log recovers once the disk works, and that a repair removes no other line.
 - Stopping the helper, signals, the options and `connect`.
 
 src/server.tests, src/crowd.tests and src/lobby.tests run the whole broker in simulated time, with a helper that's late, repeats itself, babbles, freezes or dies, a meter whose knob is turned, and a disk that fails. The scripts in test/ use real pipes and processes, and one runs a hundred scripts at once.

@@ -1,6 +1,7 @@
 // The log of readings, which has one line of JSON for each.
 import io
 import json { Json }
+import ./failed_write { FailedWrite }
 import ./meter { Fault, Outcome }
 import ./protocol { Answer }
 
@@ -18,7 +19,12 @@ pub data Entry is Json {
   in_sequence: Bool,
 }
 
-pub type Logbook { pub readonly path: Path }
+pub type Logbook {
+  pub readonly path: Path,
+  // No line is safe in the log until this has been repaired.
+  damage: FailedWrite? = none,
+}
+  claim every method { identical(@path, old @path) }
 
 // Fails now if the log can't be written, and not at the first reading.
 pub fn Logbook.open(path: Path) -> Logbook {
@@ -48,7 +54,7 @@ spec fn is_entry_for(entry: Entry, outcome: Outcome, script: Str, in_sequence: B
 }
 
 // Logs the outcome's reading, if it has one, and returns what to tell the script.
-pub fn Logbook.record(self, outcome: Outcome, script: Str, in_sequence: Bool) -> Answer {
+pub fn Logbook.record(edit self, outcome: Outcome, script: Str, in_sequence: Bool) -> Answer {
   // A reading is only handed on once it has been logged here, with the settings of its request.
   claim if result is :reading(value) {
     outcome.result == :reading(value)
@@ -91,18 +97,45 @@ pub fn Logbook.record(self, outcome: Outcome, script: Str, in_sequence: Bool) ->
 }
 
 // The line is on the disk when this returns.
-fn Logbook.append(self, entry: Entry) {
+fn Logbook.append(edit self, entry: Entry) {
   claim if succeeds { io.append_lines returned _ }
 
-  // All that's written is one whole line, in the log's own file, which reads back as the entry.
-  claim never uses files except [io.append_lines]
+  // A write that fails is remembered until it has been repaired, and nothing is added till then.
+  claim before io.append_lines(_, _, _, _) {
+    (old @damage) is none or FailedWrite.repair returned _
+  }
+
+  claim after io.append_lines(_, _, _, _) failed problem {
+    problem.reason is :busy or @damage is not none or FailedWrite.repair returned _
+  }
+
+  // Repairs apart, all that's written is one whole line, in the log's own file, which reads back as
+  // the entry.
+  claim never uses files except [io.stat, io.append_lines, FailedWrite.repair]
+  claim before FailedWrite.repair(_, file, _) { file == old @path }
   claim before io.append_lines(file, lines, header, _) {
-    file == @path
+    file == (old @path)
       and header.is_empty()
       and lines.last() == '\n'
       and json.spells(lines[..lines.size - 1], entry)
       and not io.append_lines called
   }
 
-  io.append_lines(@path, "{json.encode(entry)}\n", wait: lock_wait)
+  @recover()
+  line = "{json.encode(entry)}\n"
+  before = io.stat(@path)
+  io.append_lines(@path, line, wait: lock_wait) catch e {
+    // Nothing was written if another program kept the log locked.
+    if e.reason is not :busy { @damage = FailedWrite { line, before } }
+
+    // The sooner the better, since a broker that's killed forgets the damage.
+    @recover(wait: 0s) catch _ {}
+    fail e
+  }
+}
+
+// Repairs what a failed write has left in the log, if anything.
+pub fn Logbook.recover(edit self, wait: Duration = lock_wait) {
+  if @damage is some(damage) { damage.repair(@path, wait) }
+  @damage = none
 }

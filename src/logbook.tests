@@ -8,7 +8,7 @@ with Fs, Disk, FileInfo, FileControl = FakeDisk.new(), Log = FakeLog.new()
 
 const request = Request { script: ScriptId(3), settings: Settings { mode: :aca, range: :up_to_2 } }
 
-fn Logbook.take_reading(self, value: Str) -> Answer {
+fn Logbook.take_reading(edit self, value: Str) -> Answer {
   @record(Outcome { request, result: :reading(value) }, "ecg", false)
 }
 
@@ -17,7 +17,8 @@ fn logged() -> List<Entry> {
 }
 
 test "a reading is logged with its script and settings, and outlasts a power cut" {
-  expect Logbook.open("log").take_reading(`0.087 "mA"`) == :reading(`0.087 "mA"`)
+  var logbook = Logbook.open("log")
+  expect logbook.take_reading(`0.087 "mA"`) == :reading(`0.087 "mA"`)
   Disk.restart(each(0..10))
   expect io.read_text("log").ends_with(
     `"script":"ecg","connection":3,"mode":"aca","range":"2","reading":"0.087 \"mA\"","in_sequence":false}`
@@ -26,12 +27,16 @@ test "a reading is logged with its script and settings, and outlasts a power cut
 }
 
 test "a later run adds to the log" {
-  for value in ["1", "2"] { _ = Logbook.open("log").take_reading(value) }
+  for value in ["1", "2"] {
+    var logbook = Logbook.open("log")
+    _ = logbook.take_reading(value)
+  }
+
   expect logged().map(entry => entry.reading) == ["1", "2"]
 }
 
 test "a reading that can't be logged is withheld, and the log recovers" {
-  logbook = Logbook.open("log")
+  var logbook = Logbook.open("log")
   Fs.free_bytes = 0
   expect logbook.take_reading("1") == :error("the reading couldn't be logged")
   Fs.free_bytes = 1 << 20
@@ -40,7 +45,7 @@ test "a reading that can't be logged is withheld, and the log recovers" {
 }
 
 test "a failure becomes an error, and isn't logged as a reading" {
-  logbook = Logbook.open("log")
+  var logbook = Logbook.open("log")
   expect logbook.record(Outcome { request, result: :refused("fuse") }, "ecg", false)
     == :error("fuse")
   expect logbook.record(Outcome { request, result: :fault(:timed_out) }, "ecg", false)
@@ -49,7 +54,7 @@ test "a failure becomes an error, and isn't logged as a reading" {
 }
 
 test "whatever the disk does, every reading that's handed on is in the log" {
-  logbook = Logbook.open("log")
+  var logbook = Logbook.open("log")
   handed_on =
     simulate(() => ["1", "2", "3"].filter(value => logbook.take_reading(value) is :reading(_)))
   Disk.restart(Sim.below(9))
@@ -65,7 +70,7 @@ fn fail_sync_and_cut() {
 }
 
 test "a line that can't be synced or taken back doesn't cost later ones in a power cut" {
-  logbook = Logbook.open("log")
+  var logbook = Logbook.open("log")
   fail_sync_and_cut()
   expect logbook.take_reading("1") == withheld
   for value in ["2", "3"] { expect logbook.take_reading(value) == :reading(value) }
@@ -74,11 +79,34 @@ test "a line that can't be synced or taken back doesn't cost later ones in a pow
   expect logged().map(entry => entry.reading) == ["2", "3"]
 }
 
+test "readings are withheld until the log is repaired, and that leaves no trace" {
+  var logbook = Logbook.open("log")
+  fail_sync_and_cut()
+  for value in ["1", "2"] {
+    Disk.resize.answer_next(:failed(:other))
+    expect logbook.take_reading(value) == withheld
+  }
+
+  if each(false, true) { Fs.drop_cache() }
+  expect logbook.take_reading("3") == :reading("3")
+  Disk.restart(each(0..10))
+  expect logged().map(entry => entry.reading) == ["3"]
+}
+
+test "a repair spares a log that has taken the damaged one's place" {
+  var logbook = Logbook.open("log")
+  fail_sync_and_cut()
+  Disk.resize.answer_next(:failed(:other))
+  expect logbook.take_reading("1") == withheld
+  io.save("log", note)
+  expect logbook.take_reading("2") == :reading("2") and io.read("log").starts_with(note)
+}
+
 test "a log of 1 MB that has filled its disk goes on in the same file once 8 KB is free" {
   earlier = "an earlier line\n".repeat(1 << 16)
   io.save("log", earlier)
   file = io.open("log")
-  logbook = Logbook.open("log")
+  var logbook = Logbook.open("log")
   Fs.free_bytes = each(0, 50)
   expect logbook.take_reading("1") == withheld
   Fs.free_bytes = 8192
@@ -89,7 +117,7 @@ test "a log of 1 MB that has filled its disk goes on in the same file once 8 KB 
 }
 
 // Takes a reading while the disk fails some of its syncs and other calls, and may fill up.
-fn Logbook.take_reading_with_faults(self, value: Str, edit rng: random.Rng) -> Answer {
+fn Logbook.take_reading_with_faults(edit self, value: Str, edit rng: random.Rng) -> Answer {
   Fs.failing_syncs = rng.below(3)
   for _ in 0..rng.below(5) { Fs.failing_calls.push(rng.below([3, 25][rng.below(2)])) }
   if rng.below(5) == 0 { Fs.free_bytes = rng.below(200) }
@@ -110,7 +138,7 @@ test "after any run of disk errors the log recovers, and a power cut takes nothi
     io.save("log", "x".repeat(size) + if rng.below(2) == 0 { "\n" } else { "" })
     io.save("moved", "")
     Fs.truncate_always_writes = rng.below(2) == 0
-    logbook = Logbook.open("log")
+    var logbook = Logbook.open("log")
     var seen = List<Text>()
     moved_at = rng.below(20)
     for step in 0..8 {

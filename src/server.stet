@@ -94,11 +94,20 @@ pub fn run(pipes: Path, log: Path, helper_command: exec.Command, options: Option
 
   Log.line("ready for scripts in {pipes.display()}")
   server.serve() catch e {
-    server.helper.stop()
+    server.stop()
     fail e
   }
 
-  server.helper.stop()
+  server.stop()
+}
+
+fn Server.stop(edit self) {
+  @helper.stop()
+
+  // The next broker won't know that a write has failed.
+  as_cleanup(() => @logbook.recover()) catch e {
+    Log.line("the log isn't safe to add to, so move it away before the next start: {e}")
+  }
 }
 
 // The broker only trusts the meter's settings while the helper that confirmed them is running.

@@ -3,7 +3,7 @@ import json
 import net
 import sim
 import tasks
-import server/scenarios { power_loss }
+import server/scenarios { main_host, power_loss, start_command }
 import ./logbook { Entry }
 import ./protocol { Settings }
 import ./workshop { Rig, RigState, Script, is_just_after, with_broker }
@@ -460,5 +460,24 @@ test "the meter rests while the helper is slow to answer the SYNC between two re
     _ = tasks.sleep(2s)
     Rig.turn_knob(Settings { mode: :ohms })
     expect ecg.hear() == "READING 4.998 dcv auto #2"
+  })
+}
+
+test "a broker that's stopped repairs the log first, so the next one's readings are safe"
+    with scenarios {
+  with_broker("", broker => {
+    var ecg = Script.connect("ecg")
+    main_host().edit_disk(disk => { disk.failing_syncs = 1 })
+    Disk.truncate_and_reopen.answer_next(:failed(:other))
+    Disk.resize.answer_next(:failed(:other))
+    expect ecg.ask("READ") == "ERROR the reading couldn't be logged" and logged().size == 1
+    broker.signal(:term)
+    expect broker.wait_for_exit(5s) == 143
+
+    _next = start_command("serve --pipes bench --log readings --helper meter")
+    var defib = Script.connect("defib")
+    expect defib.ask("READ") == "READING 4.998 dcv auto #1"
+    power_loss()
+    expect logged() == ["defib 4.998 dcv auto #1"]
   })
 }
