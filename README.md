@@ -68,7 +68,7 @@ A reading that can't be logged is withheld, and its script gets an error. What t
 - **A helper that has ended isn't relied on.** Any new one is sent `SYNC` first, and both settings before a `READ`. It's sent only the commands that the broker chose, and none twice (src/server.stet).
 - **Each request carries its own script's settings,** which no other script can change (src/broker.stet).
 - **A reading goes only to the connection of the script that asked,** and no script is given a reading but one that the broker accepted (src/server.stet).
-- **A reading is logged before it's handed on,** as one line of JSON that's added to the broker's log file. That line has the reading, the script and the request's settings. The logbook only turns a reading into an error if logging it fails. After a failed write, it adds no line until a repair has succeeded. That the repair makes the log safe is only tested (src/logbook.stet, src/server.stet).
+- **A reading is logged before it's handed on,** as one line of JSON that's added to the broker's log file. That line has the reading, the script and the request's settings. The logbook only turns a reading into an error if logging it fails. Once a write has failed, for any reason but another program's lock, it adds no line until a repair has succeeded. That the repair makes the log safe is only tested (src/logbook.stet, src/server.stet).
 - **No request in the queue is overtaken more often than the limit allows.** One only leaves the queue to be given the meter. A request that needs no switch goes first, if the limit lets it. A whole sequence counts as one request, and the count starts when the broker reads the request. That it reads them in the order they came is only tested (src/turns.stet, src/broker.stet).
 - **During a sequence, the helper is only sent that script's commands.** A sequence lasts until its script sends `END` or leaves, or it's called off. `END` only gets `OK` if the script still has the meter. Once it's called off, `READ`, `BEGIN` and that `END` get only errors (src/broker.stet).
 - **Chatter puts off no time limit.** Only a new command starts the helper's time again, and no line from another script starts a sequence's idle time again. When the broker checks a limit that has run out, it acts on it. That each limit is counted from the right moment is only tested (src/server.stet).

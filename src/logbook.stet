@@ -26,6 +26,11 @@ pub type Logbook {
 }
   claim every method { identical(@path, old @path) }
 
+  // Damage is only forgotten once it has been repaired.
+  claim every method {
+    (old @damage) is none or identical(@damage, old @damage) or FailedWrite.repair returned _
+  }
+
 // Fails now if the log can't be written, and not at the first reading.
 pub fn Logbook.open(path: Path) -> Logbook {
   claim if succeeds { result.path == path }
