@@ -1,7 +1,7 @@
 # Notes
 
 ## Open questions
-None.
+- **Is a slow change of range a rest?** It's taken as keeping the meter busy. So if a `READ`'s turn comes within `--trust` and it needs only a new range, its mode isn't sent again, however long that range takes.
 
 ## Rules that must always hold
 1. A reading goes only to the script that asked for it.

@@ -31,7 +31,7 @@ Stop the broker with `kill $!`. It exits with 1 if it can't start, and with 2 fo
 | `--linger` | 20ms | How long after a reading to wait for a request that would save a switch |
 | `--trust` | 1s | How long after a reading to rely on the meter's settings. With 0s, both are sent before every `READ` |
 
-The broker can't see the meter's knob, or that it was switched off and on. So if `--trust` or longer has passed since the last reading when a `READ`'s turn comes, the helper has to confirm the script's mode and range again, even in a sequence. **A change that's made while the meter is kept busy goes unnoticed.**
+The broker can't see the meter's knob, or that it was switched off and on. So if `--trust` or longer has passed since the last reading when a `READ`'s turn comes, the helper has to confirm the script's mode and range again, even in a sequence. **A change that's made while the meter is kept busy goes unnoticed.** That's between readings that are closer together than `--trust`, and while a `READ`'s own settings and reading are under way.
 
 `benchmeter simulate --help` shows how to make the simulated meter slow or late.
 
