@@ -1,7 +1,7 @@
 # Notes
 
 ## Open questions
-- **Is a slow change of range a rest?** It's taken as keeping the meter busy. So if a `READ`'s turn comes within `--trust` and it needs only a new range, its mode isn't sent again, however long that range takes.
+- **Should a script that's killed after its turn has come still be read for?** The ticket only speaks of waiting scripts, so it is. If the helper is slow to resynchronize or to switch, that reading may be taken seconds after the script has gone.
 
 ## Rules that must always hold
 1. A reading goes only to the script that asked for it.
@@ -13,22 +13,29 @@
 7. After the meter has rested for `--trust`, no reading is taken until its script's mode and range have been confirmed again.
 8. A reading answers only the `READ` that it was taken for, even if the helper prints it twice.
 9. A reading that a script has seen is in the log, even after disk errors and a power cut. README.md gives the limit.
+10. A request that's told the meter is busy never reaches the meter.
+11. A script whose sequence was freed, or whose `BEGIN` ran out, begins no reading until it has sent `END`, and that `END` gets an error.
+12. Looking changes nothing: `status` alters no script's turn, answers or time limits.
 
 ## Other rules
 - A request joins the queue when the broker reads it, which is once its script's earlier lines have been answered. Those that come while the broker waits for the log or stops a helper are queued in the order that their scripts began to write. Those that come at the same instant are queued in no promised order.
 - Of the requests that may go next, one that needs no switch goes first, then one that needs only a new range. The oldest wins a tie.
 - `MODE` and `RANGE` are answered at once, and only reach the meter at the script's next `READ`. If the helper refuses one then, that `READ` gets the error.
-- The meter's rest is counted from when its last reading came, so it includes any wait for the log, and for the helper to answer `SYNC`. The time that a `READ`'s own settings take doesn't count.
+- The meter's rest is counted from when its last reading came, so it includes any wait for the log, and for the helper to answer `SYNC`. The time that a `READ`'s own settings take doesn't count, so a slow change of range isn't a rest.
 - Turns are chosen by the settings last confirmed, even after a rest.
 - A `READ` that fails is never repeated by the broker, and doesn't end its sequence.
 - A request gets two tries at resynchronizing or starting the helper, and then an error. The `SYNC` between two readings counts as one. The next request tries again.
 - A late reading is dropped. It's reported on standard error and not in the log, since its settings can't be vouched for. One that's under way when the broker is stopped isn't logged either.
 - A repeated reading is dropped and reported in the same way, and the settings stay trusted. A spare reading with any other text makes no sense.
 - A reading that can't be logged is withheld, and its script gets an error. The log may be moved away at any time, and a new one is then begun.
-- If another program has locked the log, the whole broker waits for up to 5 seconds, and then withholds the reading.
+- If another program has locked the log, the whole broker waits for up to 5 seconds, and then withholds the reading. Stopping a helper holds it up for up to a second. `status`, `free`, `ERROR the meter is busy` and a killed script's leaving all wait for that too.
+- The meter isn't free until its last reading has been logged. So a request whose `WAIT` runs out while the broker waits for the log is told that the meter is busy.
+- A request that leaves the queue without its turn overtakes nobody, and the others keep their places and their counts of overtakes.
 - After a sequence is called off, its script's `READ`s and `BEGIN`s get an error until it sends `END`, which gets one too.
-- A sequence has no limit on its length, so long as its script keeps talking. One that loops keeps all the others waiting.
-- A script that closes its pipes gives up its sequence. If it closes only NAME.out, that's noticed at its next answer. A reading that it had already asked for may still be taken and logged.
+- A sequence has no limit on its length, so long as its script keeps talking. One that loops keeps all the others waiting, until it's freed.
+- A script that's freed during a `READ` is listed in `sequence` until that ends, and freeing it again meanwhile also exits with 0. A `READ` is under way from when the broker takes its line, even if its settings have yet to be sent.
+- `free` takes any integer of 64 bits as a number, so it exits with 1 for 0 or a negative one.
+- A script that closes its pipes gives up its sequence. If it closes only NAME.out, that's noticed at its next answer. A reading that it had already asked for may still be taken and logged, unless it closed both pipes before its turn came.
 - A script that doesn't read its answers holds up only itself, unless it's in a sequence, where that counts as being idle.
 - A helper's line makes no sense if it isn't UTF-8, or has a tab or another control character inside it.
 - There's no limit on the number of scripts. Each takes two open files, and if they use up the system's hard limit, readings can't be logged and are withheld until some leave.
