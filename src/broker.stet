@@ -47,7 +47,7 @@ pub fn Broker.new(max_overtakes: Size) -> Broker {
 
 // Whether the script is owed an answer. If so, its next line has to wait.
 pub fn Broker.owes(self, script: ScriptId) -> Bool {
-  @meter.job?.script == script or @turns.waiting.any(each => each.request.script == script)
+  @meter.job?.script == script or @turns.has(script)
 }
 
 pub fn Broker.join(edit self, script: ScriptId) {
@@ -180,6 +180,23 @@ pub fn Broker.call_off_sequence(edit self) {
   claim identical(@turns, old @turns) and @meter == old @meter
 
   if @holder.take() is some(holder) { @called_off.add(holder) }
+}
+
+// Takes a script's request out of the queue. A BEGIN counts as called off, since the READs that
+// were meant for its sequence may have been sent already.
+pub fn Broker.withdraw(edit self, script: ScriptId) {
+  require @turns.has(script)
+  claim not @owes(script) and turns.was_withdrawn(script, old @turns, @turns)
+  claim identical(self, Broker { ..old self, turns: @turns, called_off: @called_off })
+  claim every each in old @turns.waiting {
+    if each.request.script == script { @called_off.has(script) == each.request.is_sequence }
+  }
+
+  claim every other: ScriptId {
+    other == script or @called_off.has(other) == old @called_off.has(other)
+  }
+
+  if @turns.withdraw(script).is_sequence { @called_off.add(script) }
 }
 
 // If the meter is free, gives it to the request whose turn is next. If that begins a sequence,

@@ -99,6 +99,25 @@ test "a sequence that's called off gets only errors, up to and including its END
   expect shop.say(ann, "READ") is none and shop.work() == [(ann, "4.998 dcv auto #2")]
 }
 
+test "a READ that leaves the queue never reaches the meter, and its script may ask again" {
+  var shop = during_sequence()
+  shop.broker.withdraw(bo)
+  expect shop.say(ann, "END") == :ok and shop.work() == []
+  expect shop.say(bo, "READ") is none and shop.work() == [(bo, "4.998 dcv auto #1")]
+}
+
+test "a BEGIN that leaves the queue counts as a sequence that was called off" {
+  var shop = during_sequence()
+  expect shop.say(cy, "BEGIN") is none
+  shop.broker.withdraw(cy)
+  expect shop.say(ann, "END") == :ok and shop.work() == [(bo, "4.998 dcv auto #1")]
+  for line in ["READ", "BEGIN", "END"] {
+    expect shop.say(cy, line) == :error("the sequence was called off")
+  }
+
+  expect shop.say(cy, "BEGIN") is none and shop.work() == [(cy, "begun")]
+}
+
 // What a script has sent, kept from the spec's words alone. `asked_at` is the step at which it sent
 // the line that it's waiting on.
 data ModelScript {

@@ -70,6 +70,11 @@ pub fn Bench.ask(edit self, script: ScriptId, instruction: Instruction) {
   _ = @broker.ask(script, instruction)
 }
 
+pub fn Bench.withdraw(edit self, script: ScriptId) {
+  // allow(slow-guard): this is never run.
+  @broker.withdraw(script)
+}
+
 pub fn Bench.call_off_sequence(edit self) {
   if @broker.meter.job is none { @broker.call_off_sequence() }
 }

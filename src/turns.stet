@@ -53,6 +53,19 @@ pub spec fn was_served(request: Request, before: Turns, after: Turns) -> Bool {
   }
 }
 
+// Just that script's request has left the queue. Nothing was served, and the others have kept their
+// order and their counts.
+pub spec fn was_withdrawn(script: ScriptId, before: Turns, after: Turns) -> Bool {
+  after.served_tickets == before.served_tickets and any at in 0..before.waiting.size {
+    before.waiting[at].request.script == script
+      and after.waiting == before.waiting[..at] + before.waiting[at + 1..]
+  }
+}
+
+pub fn Turns.has(self, script: ScriptId) -> Bool {
+  @waiting.any(each => each.request.script == script)
+}
+
 // A request for these settings is waiting, and all that are ahead of it may still be overtaken.
 pub spec fn Turns.may_serve(self, settings: Settings) -> Bool {
   any at in 0..@waiting.size {
@@ -66,6 +79,15 @@ pub fn Turns.add(edit self, request: Request) {
 
   @waiting.push(Waiting { request, ticket: @next_ticket, times_overtaken: 0 })
   @next_ticket += 1
+}
+
+// Removes and returns a script's request, which then gets no turn.
+pub fn Turns.withdraw(edit self, script: ScriptId) -> Request {
+  require @has(script)
+  claim was_withdrawn(script, old self, self) and @max_overtakes == old @max_overtakes
+
+  position = @waiting.find_where(each => each.request.script == script) else panic("it's waiting")
+  @waiting.remove(position).request
 }
 
 // Removes and returns the request that needs the least switching, of those that may go now. The

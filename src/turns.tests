@@ -42,7 +42,7 @@ test "a switch can only be saved if it's due, and may still be put off" {
   expect turns.take_next(current)?.script == ScriptId(1) and not turns.could_save_switch(current)
 }
 
-type Step = add(Letter) | serve
+type Step = add(Letter) | serve | withdraw(u8)
 type Limit = Int where 0 <= it <= 3
 
 data ModelRequest { number: Int, settings: Settings }
@@ -57,6 +57,11 @@ test "the limit holds, and a request that needs no switching goes first if the l
     if step is :add(letter) {
       turns.add(Request { script: ScriptId(number), settings: letter.settings })
       waiting.push(ModelRequest { number, settings: letter.settings })
+    } else if step is :withdraw(pick) {
+      if waiting.is_empty() { continue }
+      script = ScriptId(waiting.remove(Int(pick) % waiting.size).number)
+      others = turns.waiting.filter(each => each.request.script != script)
+      expect turns.withdraw(script).script == script and turns.waiting == others
     } else if turns.take_next(current) is some(request) {
       oldest = waiting[0].number
       if served.count(each => each > oldest) < limit
