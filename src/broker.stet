@@ -15,6 +15,8 @@ pub type Broker {
   pub readonly holder: ScriptId? = none,
   // The scripts whose sequences were called off, and that have yet to send END.
   called_off: Set<ScriptId> = Set(),
+  // What each script's last WAIT said.
+  wait_limits: Map<ScriptId, Duration> = Map(),
 }
   // During a sequence, the meter works for nobody else.
   claim if @holder is some(holder) and @meter.job is some(job) { job.script == holder }
@@ -50,6 +52,13 @@ pub fn Broker.owes(self, script: ScriptId) -> Bool {
   @meter.job?.script == script or @turns.has(script)
 }
 
+pub fn Broker.is_free(self) -> Bool { @holder is none and @meter.job is none }
+
+// How long the script's requests may stay in the queue.
+pub fn Broker.wait_limit(self, script: ScriptId) -> Duration {
+  @wait_limits.get(script) else forever
+}
+
 pub fn Broker.join(edit self, script: ScriptId) {
   require not @settings.has(script)
   claim identical(self, Broker { ..old self, settings: @settings })
@@ -69,11 +78,13 @@ pub fn Broker.leave(edit self, script: ScriptId) {
   claim every other: ScriptId {
     other == script
       or (@settings.get(other) == old @settings.get(other)
-        and @called_off.has(other) == old @called_off.has(other))
+        and @called_off.has(other) == old @called_off.has(other)
+        and @wait_limit(other) == (old self).wait_limit(other))
   }
 
   if @holder == script { @holder = none }
   @called_off.swap_remove(script)
+  @wait_limits.swap_remove(script)
   @settings.swap_remove(script)
 }
 
@@ -85,11 +96,22 @@ pub fn Broker.ask(edit self, script: ScriptId, instruction: Instruction) -> Answ
   // A script's commands change its own settings, as they would a meter's, and nobody else's.
   claim @settings.get(script) == match instruction {
     :command(command) => (old @settings[script]).after(command)
-    :begin | :end => old @settings[script]
+    :begin | :end | :wait(_) => old @settings[script]
   }
 
   claim every other: ScriptId {
     other == script or @settings.get(other) == old @settings.get(other)
+  }
+
+  // A limit on waiting is accepted at once, and only the script's own next WAIT changes it.
+  claim if instruction is :wait(_) { result == :ok }
+  claim every each: ScriptId {
+    @wait_limit(each)
+      == if each == script and instruction is :wait(limit) {
+        limit
+      } else {
+        (old self).wait_limit(each)
+      }
   }
 
   // Only its own END ends a script's sequence, and only that script gets round the queue.
@@ -138,6 +160,10 @@ pub fn Broker.ask(edit self, script: ScriptId, instruction: Instruction) -> Answ
     }
     :begin => @begin(Request { script, settings, is_sequence: true })
     :end => @end(script)
+    :wait(limit) => {
+      @wait_limits[script] = limit
+      :ok
+    }
   }
 }
 
@@ -222,7 +248,7 @@ pub fn Broker.start_turn(edit self) -> ScriptId? {
   // The meter isn't left free while a request waits.
   claim @holder is not none or @meter.job is not none or @turns.waiting.is_empty()
 
-  if @holder is not none or @meter.job is not none { return none }
+  if not @is_free() { return none }
   request = try @turns.take_next(@meter.settings())
   if request.is_sequence { @holder = request.script } else { @meter.start(request) }
   @holder

@@ -12,6 +12,8 @@ pub type Connection {
   output: net.Conn,
   lines: Inflow = Inflow.new(),
   state: State = :listening,
+  // When its last line was taken, which is when a request joins the queue.
+  pub readonly asked_at: MonotonicTime = MonotonicTime.distant_past(),
 }
 
 pub fn Connection.new(name: Str, take input: net.Conn, take output: net.Conn) -> Connection {
@@ -29,6 +31,7 @@ pub fn Connection.next_line(edit self) -> Line? {
   if @state is not :listening { return none }
   line = try @lines.next()
   @state = :owes_answer
+  @asked_at = Clock.monotonic()
   line
 }
 

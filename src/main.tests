@@ -48,3 +48,12 @@ test "the broker and the simulated meter both echo SYNC with any integer, howeve
     expect run_command("simulate", input: "{line}\n") == CommandResult { stdout: "{line}\n" }
   })
 }
+
+test "WAIT takes just the lengths of time that an option does" with scenarios {
+  length = each("0", "250ms", "1.5s", "1h30m", "2d", "1min 30s", "PT5M", "5", "-1s", "1S", "9e9h")
+  with_broker("", _ => {
+    var ecg = Script.connect("ecg")
+    other = run_command("serve --pipes bench --log log --helper meter --linger '{length}'")
+    expect (ecg.ask("WAIT {length}") == "OK") == other.stderr.contains("another broker")
+  })
+}

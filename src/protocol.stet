@@ -1,4 +1,5 @@
 // The meter's language: one line for each command, and one line for each answer.
+import time
 
 pub type Mode = dcv | acv | dca | aca | ohms
 
@@ -25,8 +26,9 @@ fn is_integer(text: Str) -> Bool {
 
 pub type Command = set_mode(Mode) | set_range(Range) | read | sync(Token)
 
-// A script may send all that the helper takes, and BEGIN and END around a sequence.
-pub type Instruction = command(Command) | begin | end
+// A script may send all that the helper takes, BEGIN and END around a sequence, and WAIT to limit
+// how long its requests stay in the queue.
+pub type Instruction = command(Command) | begin | end | wait(Duration)
 
 // A reading is passed on as the helper worded it.
 pub type Answer = ok | reading(Text) | synced(Token) | error(Text)
@@ -68,6 +70,7 @@ pub table BadCommand | message: Str {
   unknown_command    | "unknown command"
   unknown_mode       | "unknown mode"
   unknown_range      | "unknown range"
+  bad_wait           | "WAIT takes a length of time, such as 30s, or forever"
 }
 
 pub fn parse_command(line: [u8]) -> Command {
@@ -84,7 +87,17 @@ pub fn parse_command(line: [u8]) -> Command {
 pub fn parse_instruction(line: [u8]) -> Instruction {
   if line.trim() == "BEGIN" { return :begin }
   if line.trim() == "END" { return :end }
+  if line.words().first() == "WAIT" {
+    return :wait(parse_wait(line.trim()["WAIT".size..].trim()) else fail BadCommand.bad_wait)
+  }
+
   :command(parse_command(line))
+}
+
+fn parse_wait(text: [u8]) -> Duration? {
+  if text == "forever" { return forever }
+  limit = try time.parse_duration(try text.utf8())
+  if limit >= 0s { limit } else { none }
 }
 
 fn range_named(word: Str) -> Range? { Range.all.first_where(range => range.word == word) }

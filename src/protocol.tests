@@ -38,3 +38,14 @@ test "a new mode starts on the automatic range" {
   expect settings == Settings { mode: :dcv, range: :up_to_2 }
   expect settings.after(:set_mode(:aca)) == Settings { mode: :aca, range: :auto }
 }
+
+test "WAIT takes a length of time that isn't negative, or forever" {
+  expect parse_instruction(" WAIT \t1m30s ") == :wait(90s)
+  expect parse_instruction("WAIT 0s") == :wait(0s)
+  expect parse_instruction("WAIT forever") == :wait(forever)
+  expect parse_instruction(
+    each("WAIT", "WAIT 5", "WAIT -1s", "WAIT 1s 5s", "WAIT forever 1s")
+  ) fails BadCommand.bad_wait
+  expect parse_instruction(concat(["WAIT ", [u8(0xff)]])) fails BadCommand.bad_wait
+  expect parse_instruction("WAIT1s") fails BadCommand.unknown_command
+}

@@ -75,11 +75,17 @@ pub fn run(pipes: Path, log: Path, helper_command: exec.Command, options: Option
   claim never uses Broker.hear except [Server.hear_helper]
   claim never uses Broker.ask except [Server.hear_script]
   claim never uses Broker.leave except [Server.hear_script]
+  claim never uses Broker.withdraw except [Server.turn_away]
   claim never uses Broker.call_off_sequence except [Server.end_idle_sequence]
 
   // The same goes for all that reaches a script or the log.
   claim never uses Connection.answer except [Server.answer]
-  claim never uses Server.answer except [Server.deliver, Server.hear_script, Server.use_meter]
+  claim never uses Server.answer except [
+    Server.deliver,
+    Server.hear_script,
+    Server.turn_away,
+    Server.use_meter,
+  ]
   claim never uses Server.deliver except [Server.hear_helper, Server.use_meter]
   claim never uses Logbook.record except [Server.deliver]
   claim before Logbook.record(logbook, _, _, _) { logbook.path == log }
@@ -123,7 +129,11 @@ fn Server.serve(edit self) {
     invariant @knows_helper()
 
     @admit_scripts()
+    was_busy = not @broker.is_free()
     doorbell.listen_during(@bells(), edit callers, () => @hear_helper())
+
+    // A limit that ran out while the last request was being dealt with didn't find the meter free.
+    if was_busy { @end_long_waits() }
     callers.extend(@scripts.keys())
     for id in callers { @hear_script(id) }
     callers.clear()
@@ -286,12 +296,40 @@ fn Server.end_idle_sequence(edit self) {
   }
 }
 
+// When a waiting script's request has been in the queue for as long as it may.
+fn Server.wait_deadline(self, id: ScriptId) -> MonotonicTime {
+  @scripts[id].asked_at + @broker.wait_limit(id)
+}
+
+fn Server.first_wait_deadline(self) -> MonotonicTime? {
+  @broker.turns.waiting.map(each => @wait_deadline(each.request.script)).min()
+}
+
+fn Server.end_long_waits(edit self) {
+  now = Clock.monotonic()
+  for id in @broker.turns.scripts() {
+    if now >= @wait_deadline(id) { @turn_away(id) }
+  }
+}
+
+fn Server.turn_away(edit self, id: ScriptId) {
+  // By the time that a script is told, its request is neither in the queue nor at the meter.
+  claim before Server.answer(server, script, answer) {
+    script == id and answer is :error(_) and not server.broker.owes(id)
+  }
+
+  // allow(slow-guard): the queue has at most one request for each script.
+  @broker.withdraw(id)
+  @answer(id, :error("the meter is busy"))
+}
+
 // A script can only ask for its next reading once it has the last. So before a switch, the meter is
-// kept free for a moment, or two scripts that differ would have it switch for every reading.
+// kept free for a moment, or two scripts that differ would have it switch for every reading. That
+// ends early if a script's limit on waiting runs out.
 fn Server.linger_deadline(self) -> MonotonicTime? {
-  if @broker.holder is not none or @broker.meter.job is not none { return none }
+  if not @broker.is_free() { return none }
   if not @broker.turns.could_save_switch(try @broker.meter.settings()) { return none }
-  @last_outcome_at + @options.linger
+  min(@last_outcome_at + @options.linger, try @first_wait_deadline())
 }
 
 // Goes on until the helper has a command to answer, or there's none to give it.
@@ -323,11 +361,15 @@ fn Server.use_meter(edit self) {
 
     if @linger_deadline() is some(deadline) and Clock.monotonic() < deadline { return }
     if @broker.start_turn() is some(holder) { @answer(holder, :ok) }
+    @end_long_waits()
     has_rested = Clock.monotonic() >= @last_reading_at + @options.trust
     command = @broker.next_command(has_rested) else return
     @helper.send(command) catch e {
       Log.line("{e}")
       @lose_step(:helper_ended)
+
+      // Stopping the helper takes time, in which the meter wasn't free.
+      @end_long_waits()
       continue
     }
 
@@ -343,7 +385,12 @@ fn Server.wait(edit self) {
   to_write = @scripts.filter_map((_, script) => script.awaited_output())
 
   var until = @lobby.next_look
-  for deadline in [@answer_deadline(), @idle_deadline(), @linger_deadline()] {
+  for deadline in [
+    @answer_deadline(),
+    @idle_deadline(),
+    @linger_deadline(),
+    @first_wait_deadline(),
+  ] {
     until = min(until, deadline else continue)
   }
 

@@ -66,6 +66,9 @@ pub fn Turns.has(self, script: ScriptId) -> Bool {
   @waiting.any(each => each.request.script == script)
 }
 
+// The scripts that are waiting, oldest first.
+pub fn Turns.scripts(self) -> List<ScriptId> { @waiting.map(each => each.request.script) }
+
 // A request for these settings is waiting, and all that are ahead of it may still be overtaken.
 pub spec fn Turns.may_serve(self, settings: Settings) -> Bool {
   any at in 0..@waiting.size {

@@ -3,11 +3,13 @@
 import exec
 import file_details
 import io
+import json
 import net
 import sockets
 import streams
 import tasks
 import server/scenarios { HostProcess, becomes_true, start_command }
+import ./logbook { Entry }
 import ./main
 import ./protocol { Answer, Settings }
 import ./simulator { Simulator }
@@ -171,4 +173,9 @@ pub fn Script.choose(edit self, mode: Str, range: Str) {
 // milliseconds, so this allows for some.
 pub fn is_just_after(start: MonotonicTime, time: Duration) -> Bool {
   time <= Clock.monotonic() - start < time + 50ms
+}
+
+// The scripts whose readings are in the log, in order.
+pub fn scripts_logged() -> Text {
+  io.read_text("readings").lines().map(line => json.decode<Entry>(line).script).join(" ")
 }
