@@ -14,6 +14,9 @@ import ./meter { Fault, Outcome }
 import ./protocol { Answer, Command }
 import ./turns { ScriptId }
 
+// How often to look for waiting scripts that have gone, while the meter is in use.
+const roll_call_interval = 250ms
+
 pub data Options {
   max_overtakes: Size,
   timeout: Duration,
@@ -34,6 +37,7 @@ type Server {
   holder_answered_at: MonotonicTime = MonotonicTime.distant_past(),
   last_outcome_at: MonotonicTime = MonotonicTime.distant_past(),
   last_reading_at: MonotonicTime = MonotonicTime.distant_past(),
+  last_roll_call_at: MonotonicTime = MonotonicTime.distant_past(),
 }
   // Only a new command starts the helper's time again, so nothing that's said puts off a timeout.
   claim every method {
@@ -74,8 +78,8 @@ pub fn run(pipes: Path, log: Path, helper_command: exec.Command, options: Option
   claim never uses Broker.next_command except [Server.use_meter]
   claim never uses Broker.hear except [Server.hear_helper]
   claim never uses Broker.ask except [Server.hear_script]
-  claim never uses Broker.leave except [Server.hear_script]
-  claim never uses Broker.withdraw except [Server.turn_away]
+  claim never uses Broker.leave except [Server.hear_script, Server.call_roll]
+  claim never uses Broker.withdraw except [Server.turn_away, Server.call_roll]
   claim never uses Broker.call_off_sequence except [Server.end_idle_sequence]
 
   // The same goes for all that reaches a script or the log.
@@ -259,11 +263,13 @@ fn Server.hear_script(edit self, id: ScriptId) {
     if @ask(id, line) is some(answer) { @answer(id, answer) }
   }
 
-  if @scripts[id].is_over() {
-    // allow(slow-guard): the queue has at most one request for each script.
-    @broker.leave(id)
-    _ = @scripts.swap_remove(id)
-  }
+  if @scripts[id].is_over() { @dismiss(id) }
+}
+
+fn Server.dismiss(edit self, id: ScriptId) {
+  // allow(slow-guard): the queue has at most one request for each script.
+  @broker.leave(id)
+  _ = @scripts.swap_remove(id)
 }
 
 fn Server.ask(edit self, id: ScriptId, line: Line) -> Answer? {
@@ -323,6 +329,29 @@ fn Server.turn_away(edit self, id: ScriptId) {
   @answer(id, :error("the meter is busy"))
 }
 
+// A waiting script's pipes aren't read, so nothing reports that it has closed them.
+fn Server.roll_call_deadline(self) -> MonotonicTime? {
+  if @broker.turns.waiting.is_empty() { none } else { @last_roll_call_at + roll_call_interval }
+}
+
+// Dismisses the waiting scripts that have gone, if a turn may be about to begin or it's time to.
+fn Server.call_roll(edit self) {
+  // A script that can still hear its answer keeps its place.
+  claim before Broker.withdraw(_, _) { last Connection.is_abandoned returned true }
+
+  deadline = @roll_call_deadline() else return
+  if not @broker.is_free() and Clock.monotonic() < deadline { return }
+  for id in @broker.turns.scripts() {
+    if not @scripts[id].is_abandoned() { continue }
+
+    // allow(slow-guard): the queue has at most one request for each script.
+    @broker.withdraw(id)
+    @dismiss(id)
+  }
+
+  @last_roll_call_at = Clock.monotonic()
+}
+
 // A script can only ask for its next reading once it has the last. So before a switch, the meter is
 // kept free for a moment, or two scripts that differ would have it switch for every reading. That
 // ends early if a script's limit on waiting runs out.
@@ -359,6 +388,7 @@ fn Server.use_meter(edit self) {
   while not tasks.is_canceled() {
     invariant @knows_helper()
 
+    @call_roll()
     if @linger_deadline() is some(deadline) and Clock.monotonic() < deadline { return }
     if @broker.start_turn() is some(holder) { @answer(holder, :ok) }
     @end_long_waits()
@@ -390,6 +420,7 @@ fn Server.wait(edit self) {
     @idle_deadline(),
     @linger_deadline(),
     @first_wait_deadline(),
+    @roll_call_deadline(),
   ] {
     until = min(until, deadline else continue)
   }

@@ -172,7 +172,7 @@ test "a READ that fails doesn't end its sequence" with scenarios {
 test "a script that doesn't read its answers loses its sequence, and holds up nobody else"
     with scenarios {
   with_broker("--max-idle 10s", _ => {
-    var ecg = Script.connect("ecg"), defib = Script.connect("defib")
+    var ecg = Script.connect("ecg", lets_answers_pile_up: true), defib = Script.connect("defib")
     expect ecg.ask("BEGIN") == "OK"
     flood = "SYNC 1000000000000000000\n".repeat(100)
     answer = tasks.cancel_when(
@@ -267,7 +267,7 @@ test "lines that are sent ahead are answered without a pause" with scenarios {
 test "a script whose pipe has filled up gets the rest of its answers whole, and at once"
     with scenarios {
   with_broker("", _ => {
-    var ecg = Script.connect("ecg")
+    var ecg = Script.connect("ecg", lets_answers_pile_up: true)
     lines = List.filled_by(4000, n => "SYNC {1_000_000_000_000_000 + n}")
     ecg.say(lines.join("\n"))
     _ = tasks.sleep(each(1s, 1100ms))

@@ -1,5 +1,6 @@
 // Requests that leave the queue without their turn, through the whole broker.
 import io
+import net
 import tasks
 import server/scenarios
 import ./workshop { Rig, RigState, Script, is_just_after, scripts_logged, with_broker }
@@ -124,5 +125,52 @@ test "a limit that runs out while the broker waits for the log gets no turn afte
     log.unlock()
     expect b.hear() == busy and a.hear() == "READING 4.998 dcv auto #1"
     expect scripts_logged() == "a"
+  })
+}
+
+test "a waiting script that's killed gets no turn, and one that only stops writing does"
+    with scenarios {
+  with_broker("", _ => {
+    var a = Script.connect("a"), b = Script.connect("b"), c = Script.connect("c")
+    expect a.ask("BEGIN") == "OK" and b.ask("MODE ohms") == "OK"
+    b.say(each("READ", "BEGIN\nREAD\nEND"))
+    c.read_and_pause()
+
+    // The broker doesn't read these lines, since the script is still owed an answer.
+    if each(false, true) { b.say("READ\n".repeat(2000)) }
+    b.hang_up()
+    Net.close(c.commands)
+    _ = tasks.sleep(each(0s, 1s))
+    expect a.ask("END") == "OK" and c.hear() == "READING 4.998 dcv auto #1"
+    _ = tasks.sleep(1s)
+    expect scripts_logged() == "c" and Rig.take_commands() == ["MODE dcv", "RANGE auto", "READ"]
+  })
+}
+
+test "a script that's killed while the broker waits for the log gets no reading" with scenarios {
+  with_broker("", _ => {
+    var a = Script.connect("a"), b = Script.connect("b")
+    log = io.open_to_write("readings")
+    log.lock()
+    Rig.plan("READ", :late(each(0s, 500ms)))
+    a.read_and_pause()
+    b.read_and_pause()
+    _ = tasks.sleep(1s)
+    b.hang_up()
+    log.unlock()
+    expect a.hear() == "READING 4.998 dcv auto #1" and a.ask("READ") == "READING 4.998 dcv auto #2"
+    expect scripts_logged() == "a a"
+  })
+}
+
+test "a waiting script that only closes the pipe for its answers keeps its turn" with scenarios {
+  with_broker("", _ => {
+    var a = Script.connect("a"), b = Script.connect("b")
+    expect a.ask("BEGIN") == "OK"
+    b.read_and_pause()
+    Net.close(b.answers)
+    _ = tasks.sleep(1s)
+    expect a.ask("END") == "OK" and a.ask("READ") == "READING 4.998 dcv auto #2"
+    expect scripts_logged() == "b a"
   })
 }

@@ -139,11 +139,15 @@ pub fn with_broker(options: Str, scene: fn(HostProcess)) {
 // A script's ends of its two pipes.
 pub type Script { pub commands: net.Conn, pub answers: net.Conn, lines: streams.LineReader }
 
-// A simulated named pipe can't be opened, so the broker is handed plain pipes when it tries. That
-// means that scripts have to connect one at a time.
-pub fn Script.connect(name: Str) -> Script {
-  :ok(broker_input, commands) = Exec.pipe() else panic("no pipe")
-  :ok(answers, broker_output) = Exec.pipe() else panic("no pipe")
+// A simulated named pipe can't be opened, so the broker is handed sockets when it tries. That means
+// that scripts have to connect one at a time. Plain pipes wouldn't do, since a simulated one always
+// looks closed to `peek` at its writing end, and to `wait_for_close` at either.
+//
+// But a full socket looks writable to the simulated `wait_for_any` when that's given the helper's
+// pipe too. So a script whose answers pile up gets a pipe for them.
+pub fn Script.connect(name: Str, lets_answers_pile_up: Bool = false) -> Script {
+  (broker_input, commands) = new_sockets()
+  (answers, broker_output) = if lets_answers_pile_up { new_pipe() } else { new_sockets() }
   Exec.open_stream.answer_next(:ok(broker_input))
   Exec.open_stream.answer_next(:ok(broker_output))
   file_details.make_pipe("bench/{name}.in", 0o666)
@@ -152,7 +156,23 @@ pub fn Script.connect(name: Str) -> Script {
   Script { commands, answers, lines: streams.LineReader.new(10_000) }
 }
 
+fn new_pipe() -> (net.Conn, net.Conn) {
+  :ok(reader, writer) = Exec.pipe() else panic("no pipe")
+  (reader, writer)
+}
+
+fn new_sockets() -> (net.Conn, net.Conn) {
+  :ok(reader, writer) = Sockets.pair() else panic("no sockets")
+  (reader, writer)
+}
+
 pub fn Script.say(self, line: Str) { @commands.add("{line}\n") }
+
+// Closes both pipes, as being killed does.
+pub fn Script.hang_up(self) {
+  Net.close(@commands)
+  Net.close(@answers)
+}
 
 // Waits for the next answer. It's "nothing" if the pipe ends first, or the patience does.
 pub fn Script.hear(edit self, patience: Duration = 1m) -> Text {
