@@ -14,7 +14,7 @@ pub type Broker {
   // The script whose sequence is under way.
   pub readonly holder: ScriptId? = none,
   // The scripts whose sequences were called off, and that have yet to send END.
-  called_off: Set<ScriptId> = Set(),
+  pub readonly called_off: Set<ScriptId> = Set(),
   // What each script's last WAIT said.
   wait_limits: Map<ScriptId, Duration> = Map(),
 }

@@ -1,18 +1,24 @@
-// Stands in for the helper command, so that a script that would run the helper can run this
-// instead. It relays standard input and output to a new pair of pipes in the broker's folder.
+// The commands that talk to a broker, each through a new pair of pipes in its folder.
 import error
 import exec
 import file_details
 import io
 import net
+import streams
+import system
 import tasks
 import unix
+import ./inflow
+import ./lobby { Visitor }
+import ./protocol { Order }
 
-// How long a broker has to take the pipes.
+// How long a broker has to take the pipes, and to reply if they're an operator's.
 const patience = 10s
 
+// Stands in for the helper command, so that a script that would run the helper can run this
+// instead. It relays standard input and output.
 pub fn run(folder: Path, name: Str) {
-  (commands, answers) = connect(folder, "{name}-{Process.pid()}")
+  (commands, answers) = connect(folder, :script, name)
   var received = 0
   (output_failure, sent) = tasks.race(
     () => {
@@ -26,22 +32,49 @@ pub fn run(folder: Path, name: Str) {
   error.check(sent == received, "the connection ended before the script had finished")
 }
 
-fn connect(folder: Path, name: Str) -> (net.Conn, net.Conn) {
-  input_path: Path = "{folder}/{name}.in"
-  output_path: Path = "{folder}/{name}.out"
+// Has the broker carry out an order, and prints its reply once all of that has come.
+pub fn give_order(folder: Path, order: Order) {
+  deadline = Clock.monotonic() + patience
+  (_orders, replies) = connect(folder, :operator, "operator", order.line())
+  io.write_stdout(tasks.limit_waits(deadline - Clock.monotonic(), () => read_reply(replies)))
+}
+
+fn read_reply(replies: net.Conn) -> List<u8> {
+  var lines = streams.LineReader.new(inflow.max_line_bytes), reply = List<u8>()
+  while replies.next_line(edit lines) catch _ { false } {
+    match protocol.parse_answer(lines.line()) {
+      some(:ok) => return reply
+      some(:error(reason)) => fail error.other("{system.unquoted_line(reason)}")
+      else => reply.extend(concat([lines.line(), "\n"]))
+    }
+  }
+
+  fail error.other("the broker didn't answer")
+}
+
+fn connect(
+  folder: Path,
+  visitor: Visitor,
+  name: Str,
+  first_line: Str = "",
+) -> (net.Conn, net.Conn) {
+  (input_path, output_path) = visitor.pipes(folder, "{name}-{Process.pid()}")
   file_details.make_pipe(input_path, 0o666)
-  wait_for_broker(input_path, output_path) catch e {
+  wait_for_broker(input_path, output_path, first_line) catch e {
     as_cleanup(() => for path in [input_path, output_path] { io.remove(path, durable: false) })
     fail e
   }
 }
 
 // The broker removes the names once it has the pipes open.
-fn wait_for_broker(input_path: Path, output_path: Path) -> (net.Conn, net.Conn) {
+fn wait_for_broker(input_path: Path, output_path: Path, first_line: Str) -> (net.Conn, net.Conn) {
   file_details.make_pipe(output_path, 0o666)
 
   // A pipe that's opened both ways doesn't need a reader yet.
   pipes = (open_pipe(input_path, :both), open_pipe(output_path, :reads))
+
+  // A broker that's often held up by its log then deals with this as soon as it takes the pipes.
+  pipes.0.add(first_line)
   deadline = Clock.monotonic() + patience
   while io.exists(output_path) {
     is_waiting = Clock.monotonic() < deadline and tasks.sleep(5ms) is :woke

@@ -40,7 +40,14 @@ pub fn Connection.answer(edit self, answer: Answer) {
   require @state is :owes_answer
   claim before Net.write_some(pipe, bytes) { pipe == (old @output) and bytes == answer.line() }
 
-  @state = :writing(answer.line().into_bytes())
+  @reply(answer.line())
+}
+
+// Only an operator is given a reply that's more than one answer.
+pub fn Connection.reply(edit self, take text: Text) {
+  require @state is :owes_answer
+
+  @state = :writing(text.into_bytes())
   @flush()
 }
 

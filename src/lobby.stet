@@ -14,6 +14,13 @@ import ./connection { Connection }
 const shortest_pause = 1ms
 const longest_pause = 250ms
 
+// An operator's command, such as `status`, arrives as a script does. Its pipes have other endings,
+// so that it's never taken for one, even before it has said anything.
+pub table Visitor | input_ending: Str | output_ending: Str {
+  script          | ".in"             | ".out"
+  operator        | ".order"          | ".reply"
+}
+
 pub type Lobby {
   folder: Path,
   // The lock is on the folder itself, since a file in it could be tidied away.
@@ -24,6 +31,11 @@ pub type Lobby {
   pause: Duration = shortest_pause,
   // What went wrong at the last look, so that it isn't reported again at each one.
   problems: Set<Text> = Set(),
+}
+
+// The pipe that the visitor writes to, and the one that it reads.
+pub fn Visitor.pipes(self, folder: Path, name: Str) -> (Path, Path) {
+  ("{folder}/{name}{@input_ending}", "{folder}/{name}{@output_ending}")
 }
 
 pub fn Lobby.open(folder: Path) -> Lobby {
@@ -51,11 +63,11 @@ pub fn Lobby.wait(edit self) {
   }
 }
 
-// Returns the scripts that have arrived, if it's time to look. Fails if the folder's name no longer
-// leads to the one that's locked, since another broker could then start there.
-pub fn Lobby.arrivals(edit self) -> List<Connection> {
+// Returns the visitors that have arrived, if it's time to look. Fails if the folder's name no
+// longer leads to the one that's locked, since another broker could then start there.
+pub fn Lobby.arrivals(edit self) -> List<(Visitor, Connection)> {
   if Clock.monotonic() < @next_look { return [] }
-  var arrived = List<Connection>(), problems = Set<Text>()
+  var arrived = List<(Visitor, Connection)>(), problems = Set<Text>()
 
   // A failure, such as a lack of file descriptors, mustn't stop the scripts that are under way.
   listing = @list_names() catch e {
@@ -65,13 +77,13 @@ pub fn Lobby.arrivals(edit self) -> List<Connection> {
 
   names = listing else fail io.error(@folder, :missing)
   for file_name in names {
-    name = file_name.strip_suffix(".in") else continue
-    admitted = @admit(name) catch e {
+    visitor = Visitor.all.first_where(each => file_name.ends_with(each.input_ending)) else continue
+    admitted = @admit(visitor, file_name.trim_suffix(visitor.input_ending)) catch e {
       problems.add("{e}")
       none
     }
 
-    if take admitted is some(connection) { arrived.push(connection) }
+    if take admitted is some(connection) { arrived.push((visitor, connection)) }
   }
 
   for problem in problems.difference(@problems) {
@@ -91,9 +103,8 @@ fn Lobby.list_names(self) -> List<Text>? {
 
 // Opening NAME.in lets the script go on to open NAME.out, which a later look then finds. Nothing is
 // held in between, so the pipes of a script that died are just passed over.
-fn Lobby.admit(self, name: Str) -> Connection? {
-  input_path: Path = "{@folder}/{name}.in"
-  output_path: Path = "{@folder}/{name}.out"
+fn Lobby.admit(self, visitor: Visitor, name: Str) -> Connection? {
+  (input_path, output_path) = visitor.pipes(@folder, name)
   if not is_pipe(input_path) or not is_pipe(output_path) { return none }
   input = try open_pipe(input_path, :reads)
   output = try open_pipe(output_path, :writes)

@@ -1,7 +1,9 @@
 // benchmeter serve --pipes FOLDER --log FILE --helper PROGRAM [OPTIONS] [-- ARGUMENT...]
 // benchmeter connect --pipes FOLDER NAME
+// benchmeter status --pipes FOLDER
 // benchmeter simulate [OPTIONS]
 import cli
+import error
 import exec
 import io
 import sockets
@@ -14,6 +16,7 @@ import ./simulator
 type Benchmeter =
   | serve(helper_arguments: List<Text>, Serve)  // run the broker
   | connect(name: Text, Connect)                // talk to the broker on standard input and output
+  | status(Connect)                             // list the scripts, and say which has the meter
   | simulate(simulator.Options)                 // act as the helper of a simulated meter
 
 data Serve {
@@ -47,6 +50,16 @@ fn until_signal(work: fn() -> u8) -> u8 {
   exit_code
 }
 
+fn run_client(work: fn() fails error.Error | io.Error) -> u8 {
+  until_signal(() => {
+    work() catch e {
+      if not tasks.is_canceled() { return report("{e}") }
+    }
+
+    0
+  })
+}
+
 fn main() -> u8 {
   command = cli.read<Benchmeter>("benchmeter") catch e { return cli.report(e) }
   match command {
@@ -66,13 +79,8 @@ fn main() -> u8 {
 
       0
     })
-    :connect(name, connect) => until_signal(() => {
-      client.run(connect.pipes.path(), name) catch e {
-        if not tasks.is_canceled() { return report("{e}") }
-      }
-
-      0
-    })
+    :connect(name, connect) => run_client(() => client.run(connect.pipes.path(), name))
+    :status(connect) => run_client(() => client.give_order(connect.pipes.path(), :status))
     :simulate(options) => {
       simulator.run(options) catch e { return report("{e}") }
       0

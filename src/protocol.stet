@@ -30,6 +30,9 @@ pub type Command = set_mode(Mode) | set_range(Range) | read | sync(Token)
 // how long its requests stay in the queue.
 pub type Instruction = command(Command) | begin | end | wait(Duration)
 
+// What an operator's command sends the broker. The reply is any lines to print, and then an Answer.
+pub type Order = status
+
 // A reading is passed on as the helper worded it.
 pub type Answer = ok | reading(Text) | synced(Token) | error(Text)
 
@@ -54,6 +57,12 @@ pub fn Command.line(self) -> Text {
     :set_range(range) => "RANGE {range.word}\n"
     :read => "READ\n"
     :sync(token) => "SYNC {token}\n"
+  }
+}
+
+pub fn Order.line(self) -> Text {
+  match self {
+    :status => "STATUS\n"
   }
 }
 
@@ -98,6 +107,13 @@ fn parse_wait(text: [u8]) -> Duration? {
   if text == "forever" { return forever }
   limit = try time.parse_duration(try text.utf8())
   if limit >= 0s { limit } else { none }
+}
+
+pub fn parse_order(line: [u8]) -> Order? {
+  match (try line.utf8()).words().list() {
+    ["STATUS"] => :status
+    else => none
+  }
 }
 
 fn range_named(word: Str) -> Range? { Range.all.first_where(range => range.word == word) }

@@ -12,6 +12,7 @@ import ./lobby { Lobby }
 import ./logbook { Logbook }
 import ./meter { Fault, Outcome }
 import ./protocol { Answer, Command }
+import ./status
 import ./turns { ScriptId }
 
 // How often to look for waiting scripts that have gone, while the meter is in use.
@@ -33,6 +34,8 @@ type Server {
   broker: Broker,
   scripts: Map<ScriptId, Connection> = Map(),
   scripts_seen: Size = 0,
+  operators: List<Connection> = [],
+  turn_began_at: MonotonicTime = MonotonicTime.distant_past(),
   last_command_at: MonotonicTime = MonotonicTime.distant_past(),
   holder_answered_at: MonotonicTime = MonotonicTime.distant_past(),
   last_outcome_at: MonotonicTime = MonotonicTime.distant_past(),
@@ -84,6 +87,7 @@ pub fn run(pipes: Path, log: Path, helper_command: exec.Command, options: Option
 
   // The same goes for all that reaches a script or the log.
   claim never uses Connection.answer except [Server.answer]
+  claim never uses Connection.reply except [Connection.answer, Server.hear_operators]
   claim never uses Server.answer except [
     Server.deliver,
     Server.hear_script,
@@ -132,12 +136,13 @@ fn Server.serve(edit self) {
   while tasks.yield_now() {
     invariant @knows_helper()
 
-    @admit_scripts()
+    @admit_visitors()
     was_busy = not @broker.is_free()
     doorbell.listen_during(@bells(), edit callers, () => @hear_helper())
 
     // A limit that ran out while the last request was being dealt with didn't find the meter free.
     if was_busy { @end_long_waits() }
+    @hear_operators()
     callers.extend(@scripts.keys())
     for id in callers { @hear_script(id) }
     callers.clear()
@@ -151,11 +156,16 @@ fn Server.bells(self) -> List<Bell> {
   @scripts.filter_map((id, script) => Bell { script: id, pipe: try script.awaited_input() })
 }
 
-fn Server.admit_scripts(edit self) {
-  for connection in take @lobby.arrivals() {
-    @scripts_seen += 1
-    @broker.join(ScriptId(@scripts_seen))
-    @scripts[ScriptId(@scripts_seen)] = connection
+fn Server.admit_visitors(edit self) {
+  for (visitor, connection) in take @lobby.arrivals() {
+    match visitor {
+      :script => {
+        @scripts_seen += 1
+        @broker.join(ScriptId(@scripts_seen))
+        @scripts[ScriptId(@scripts_seen)] = connection
+      }
+      :operator => @operators.push(connection)
+    }
   }
 }
 
@@ -280,6 +290,28 @@ fn Server.ask(edit self, id: ScriptId, line: Line) -> Answer? {
   @broker.ask(id, instruction)
 }
 
+fn Server.hear_operators(edit self) {
+  // Looking changes nothing.
+  claim identical(self, Server { ..old self, operators: @operators })
+
+  for at in 0..@operators.size {
+    @operators[at].exchange()
+    line = @operators[at].next_line() else continue
+    reply = @obey(line)
+    @operators[at].reply(reply)
+  }
+
+  @operators.retain(operator => not operator.is_over())
+}
+
+fn Server.obey(self, line: Line) -> Text {
+  match if line is :whole(bytes) { protocol.parse_order(bytes) } else { none } {
+    some(:status) =>
+      status.report(@broker, @scripts, @turn_began_at, Clock.monotonic()) + Answer.ok.line()
+    none => Answer.error("unknown command").line()
+  }
+}
+
 // A script isn't idle while it's waiting for the meter.
 fn Server.idle_deadline(self) -> MonotonicTime? {
   if @broker.holder is none or @broker.meter.job is not none { return none }
@@ -390,6 +422,7 @@ fn Server.use_meter(edit self) {
 
     @call_roll()
     if @linger_deadline() is some(deadline) and Clock.monotonic() < deadline { return }
+    if @broker.is_free() { @turn_began_at = Clock.monotonic() }
     if @broker.start_turn() is some(holder) { @answer(holder, :ok) }
     @end_long_waits()
     has_rested = Clock.monotonic() >= @last_reading_at + @options.trust
@@ -410,9 +443,12 @@ fn Server.use_meter(edit self) {
 // Waits until a pipe is ready, a script may have arrived or a time limit has run out.
 fn Server.wait(edit self) {
   if @scripts.any((_, script) => script.has_work()) { return }
+  if @operators.any(operator => operator.has_work()) { return }
   var to_read = @scripts.filter_map((_, script) => script.awaited_input())
+  to_read += @operators.filter_map(operator => operator.awaited_input())
   if @helper.output() is some(output) { to_read.push(output) }
-  to_write = @scripts.filter_map((_, script) => script.awaited_output())
+  var to_write = @scripts.filter_map((_, script) => script.awaited_output())
+  to_write += @operators.filter_map(operator => operator.awaited_output())
 
   var until = @lobby.next_look
   for deadline in [

@@ -13,6 +13,7 @@ const called_off = "ERROR the sequence was called off"
 test "a READ that runs out never reaches the meter, and one whose turn has come has no limit"
     with scenarios {
   with_broker("", _ => {
+    var operator = Script.operator()
     var a = Script.connect("a"), b = Script.connect("b")
     expect a.ask("BEGIN") == "OK" and b.ask("WAIT 1s") == "OK" and b.ask("MODE ohms") == "OK"
     _ = tasks.sleep(each(2s, 2100ms))
@@ -22,7 +23,10 @@ test "a READ that runs out never reaches the meter, and one whose turn has come 
     expect Rig.take_commands() == [] and scripts_logged() == ""
 
     Rig.plan(each("SYNC", "MODE", "READ"), :late(2s))
-    expect b.ask("READ") == "READING 0.142 ohms auto #1"
+    b.say("READ")
+    _ = tasks.sleep(1500ms)
+    expect operator.status() == ["2 reading 1 ohms auto b", "1 idle - dcv auto a"]
+    expect b.hear() == "READING 0.142 ohms auto #1"
   })
 }
 
@@ -131,6 +135,7 @@ test "a limit that runs out while the broker waits for the log gets no turn afte
 test "a waiting script that's killed gets no turn, and one that only stops writing does"
     with scenarios {
   with_broker("", _ => {
+    var operator = Script.operator()
     var a = Script.connect("a"), b = Script.connect("b"), c = Script.connect("c")
     expect a.ask("BEGIN") == "OK" and b.ask("MODE ohms") == "OK"
     b.say(each("READ", "BEGIN\nREAD\nEND"))
@@ -140,7 +145,11 @@ test "a waiting script that's killed gets no turn, and one that only stops writi
     if each(false, true) { b.say("READ\n".repeat(2000)) }
     b.hang_up()
     Net.close(c.commands)
-    _ = tasks.sleep(each(0s, 1s))
+    if each(false, true) {
+      _ = tasks.sleep(1s)
+      expect operator.status() == ["1 sequence 1 dcv auto a", "3 waiting 1 dcv auto c"]
+    }
+
     expect a.ask("END") == "OK" and c.hear() == "READING 4.998 dcv auto #1"
     _ = tasks.sleep(1s)
     expect scripts_logged() == "c" and Rig.take_commands() == ["MODE dcv", "RANGE auto", "READ"]

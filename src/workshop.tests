@@ -139,20 +139,39 @@ pub fn with_broker(options: Str, scene: fn(HostProcess)) {
 // A script's ends of its two pipes.
 pub type Script { pub commands: net.Conn, pub answers: net.Conn, lines: streams.LineReader }
 
+pub fn Script.connect(name: Str, lets_answers_pile_up: Bool = false) -> Script {
+  arrive("bench/{name}.in", "bench/{name}.out", lets_answers_pile_up)
+}
+
+// Connects as an operator's command does. That takes time, so a test does it before its clock
+// starts.
+pub fn Script.operator() -> Script { arrive("bench/operator.order", "bench/operator.reply") }
+
+// The lines that `benchmeter status` would print, if this is an operator.
+pub fn Script.status(edit self) -> List<Text> {
+  var lines = List<Text>(), line = @ask("STATUS")
+  while line != "OK" {
+    expect line != "nothing"
+    lines.push(replace(edit line, @hear()))
+  }
+
+  lines
+}
+
 // A simulated named pipe can't be opened, so the broker is handed sockets when it tries. That means
 // that scripts have to connect one at a time. Plain pipes wouldn't do, since a simulated one always
 // looks closed to `peek` at its writing end, and to `wait_for_close` at either.
 //
 // But a full socket looks writable to the simulated `wait_for_any` when that's given the helper's
 // pipe too. So a script whose answers pile up gets a pipe for them.
-pub fn Script.connect(name: Str, lets_answers_pile_up: Bool = false) -> Script {
+fn arrive(input: Path, output: Path, lets_answers_pile_up: Bool = false) -> Script {
   (broker_input, commands) = new_sockets()
   (answers, broker_output) = if lets_answers_pile_up { new_pipe() } else { new_sockets() }
   Exec.open_stream.answer_next(:ok(broker_input))
   Exec.open_stream.answer_next(:ok(broker_output))
-  file_details.make_pipe("bench/{name}.in", 0o666)
-  file_details.make_pipe("bench/{name}.out", 0o666)
-  expect becomes_true(1s, () => not io.exists("bench/{name}.out"))
+  file_details.make_pipe(input, 0o666)
+  file_details.make_pipe(output, 0o666)
+  expect becomes_true(1s, () => not io.exists(output))
   Script { commands, answers, lines: streams.LineReader.new(10_000) }
 }
 
