@@ -35,9 +35,17 @@ pub type Broker {
     @meter.job?.script != each.request.script and @holder != each.request.script
   }
 
-  // A script whose sequence was called off has no way to the meter.
-  claim every script in @called_off { @holder != script and @meter.job?.script != script }
+  // A script whose sequence was called off has no way to the meter. It can only finish the reading
+  // that it had begun in that sequence.
+  claim every script in @called_off { @holder != script }
   claim every each in @turns.waiting { not @called_off.has(each.request.script) }
+  claim every method {
+    if @meter.job is some(job) and @called_off.has(job.script) { old @meter.job == job }
+  }
+
+  claim if @meter.job is some(job) {
+    job.is_sequence == (@holder == job.script or @called_off.has(job.script))
+  }
 
   claim every method { @turns.max_overtakes == old @turns.max_overtakes }
 
@@ -53,6 +61,11 @@ pub fn Broker.owes(self, script: ScriptId) -> Bool {
 }
 
 pub fn Broker.is_free(self) -> Bool { @holder is none and @meter.job is none }
+
+// Whether the script has the meter for a sequence, if only to finish a reading.
+pub fn Broker.is_in_sequence(self, script: ScriptId) -> Bool {
+  @holder == script or (@meter.job is some(job) and job.script == script and job.is_sequence)
+}
 
 // How long the script's requests may stay in the queue.
 pub fn Broker.wait_limit(self, script: ScriptId) -> Duration {
@@ -139,7 +152,7 @@ pub fn Broker.ask(edit self, script: ScriptId, instruction: Instruction) -> Answ
   spec asked = Request {
     script,
     settings: old @settings[script],
-    is_sequence: instruction is :begin,
+    is_sequence: instruction is :begin or old @holder == script,
   }
 
   claim if result is not none {
@@ -153,7 +166,8 @@ pub fn Broker.ask(edit self, script: ScriptId, instruction: Instruction) -> Answ
   settings = @settings[script]
   match instruction {
     :command(:sync(token)) => :synced(token)
-    :command(:read) => @ask_for_reading(Request { script, settings })
+    :command(:read) =>
+      @ask_for_reading(Request { script, settings, is_sequence: @holder == script })
     :command(change) => {
       @settings[script] = settings.after(change)
       :ok
@@ -168,6 +182,7 @@ pub fn Broker.ask(edit self, script: ScriptId, instruction: Instruction) -> Answ
 }
 
 fn Broker.ask_for_reading(edit self, request: Request) -> Answer? {
+  proved require request.is_sequence == (@holder == request.script)
   proved require @settings.get(request.script) == request.settings, not @owes(request.script)
 
   if @called_off.has(request.script) { return :error(was_called_off) }
@@ -193,17 +208,15 @@ fn Broker.end(edit self, script: ScriptId) -> Answer {
   :error(if @called_off.swap_remove(script) { was_called_off } else { "not in a sequence" })
 }
 
-// Takes the meter from a script that has stalled in a sequence. It gets no more readings until it
-// sends END, so it can't mistake the pieces for an unbroken sequence.
+// Takes the meter from the script that's in a sequence, though a reading that's under way goes on.
+// It begins no more until it sends END, so it can't mistake the pieces for an unbroken sequence.
 pub fn Broker.call_off_sequence(edit self) {
-  proved require @meter.job is none
   claim @holder is none
   claim every each: ScriptId {
     @called_off.has(each) == old (@called_off.has(each) or @holder == each)
   }
 
-  claim identical(@settings, old @settings)
-  claim identical(@turns, old @turns) and @meter == old @meter
+  claim identical(self, Broker { ..old self, holder: none, called_off: @called_off })
 
   if @holder.take() is some(holder) { @called_off.add(holder) }
 }

@@ -1,6 +1,7 @@
 // benchmeter serve --pipes FOLDER --log FILE --helper PROGRAM [OPTIONS] [-- ARGUMENT...]
 // benchmeter connect --pipes FOLDER NAME
 // benchmeter status --pipes FOLDER
+// benchmeter free --pipes FOLDER NUMBER
 // benchmeter simulate [OPTIONS]
 import cli
 import error
@@ -15,9 +16,10 @@ import ./simulator
 // Lets several test scripts share one bench meter.
 type Benchmeter =
   | serve(helper_arguments: List<Text>, Serve)  // run the broker
-  | connect(name: Text, Connect)                // talk to the broker on standard input and output
-  | status(Connect)                             // list the scripts, and say which has the meter
-  | simulate(simulator.Options)                 // act as the helper of a simulated meter
+  | connect(name: Text, Connect)  // talk to the broker on standard input and output
+  | status(Connect)  // list the scripts, and say which has the meter
+  | free(number: Int, Connect)  // call off the sequence of the script with this number
+  | simulate(simulator.Options)  // act as the helper of a simulated meter
 
 data Serve {
   pipes: cli.File,            // where scripts make their pipes
@@ -81,6 +83,8 @@ fn main() -> u8 {
     })
     :connect(name, connect) => run_client(() => client.run(connect.pipes.path(), name))
     :status(connect) => run_client(() => client.give_order(connect.pipes.path(), :status))
+    :free(number, connect) =>
+      run_client(() => client.give_order(connect.pipes.path(), :free(number)))
     :simulate(options) => {
       simulator.run(options) catch e { return report("{e}") }
       0

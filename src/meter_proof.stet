@@ -75,9 +75,7 @@ pub fn Bench.withdraw(edit self, script: ScriptId) {
   @broker.withdraw(script)
 }
 
-pub fn Bench.call_off_sequence(edit self) {
-  if @broker.meter.job is none { @broker.call_off_sequence() }
-}
+pub fn Bench.call_off_sequence(edit self) { @broker.call_off_sequence() }
 
 pub fn Bench.start_turn(edit self) { _ = @broker.start_turn() }
 

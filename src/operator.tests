@@ -1,7 +1,8 @@
 // The operator's commands, through the whole broker.
+import io
 import tasks
 import server/scenarios { run_command }
-import ./workshop { Rig, RigState, Script, is_just_after, with_broker }
+import ./workshop { Rig, RigState, Script, is_just_after, scripts_logged, with_broker }
 
 with Rig = RigState.new()
 
@@ -97,5 +98,100 @@ test "looking again and again moves no time limit, and works while the helper is
     }
 
     expect is_just_after(start, if limit is :wait { 2s } else { 3s })
+  })
+}
+
+test "free calls off that script's sequence, and refuses any other" with scenarios {
+  with_broker("", broker => {
+    var operator = Script.operator(), a = Script.connect("a"), _b = Script.connect("b")
+    var c = Script.connect("c"), d = Script.connect("d")
+    a.choose("ohms", "2")
+    expect a.ask("BEGIN") == "OK" and d.ask("MODE aca") == "OK"
+    d.say("READ")
+    _ = tasks.sleep(1s)
+    c.say("BEGIN")
+    _ = tasks.sleep(1500ms)
+
+    before = operator.status()
+    for number in [2, 3, 4] {
+      expect operator.ask("FREE {number}") == "ERROR script {number} has no sequence under way"
+    }
+
+    expect operator.ask("FREE 99") == "ERROR there's no script 99"
+    expect operator.status() == before and not broker.stderr().contains("called off")
+
+    expect operator.ask("FREE 1") == "OK" and broker.stderr().contains(`"a" was freed`)
+    expect d.hear() == "READING 0.087 aca auto #1" and c.hear() == "OK"
+    expect operator.status().has("1 called-off - ohms 2 a")
+    expect operator.ask("FREE 1") == "ERROR script 1 has no sequence under way"
+    expect a.ask("READ") == called_off and a.ask("END") == called_off and c.ask("END") == "OK"
+    expect a.ask("READ") == "READING 0.142 ohms 2 #2"
+  })
+}
+
+test "a READ that's under way when its script is freed ends as usual, and is its last"
+    with scenarios {
+  with_broker("", _ => {
+    var operator = Script.operator(), a = Script.connect("a"), b = Script.connect("b")
+    expect a.ask("BEGIN") == "OK"
+    b.say("READ")
+    Rig.plan(each("SYNC", "MODE", "READ"), :late(3s))
+    later_lines = each("READ\nEND", "END")
+    a.say("READ\n{later_lines}")
+    _ = tasks.sleep(1500ms)
+    _ = Rig.take_commands()
+
+    start = Clock.monotonic()
+    for _ in 0..2 {
+      expect operator.status() == ["1 sequence 1 dcv auto a", "2 waiting 1 dcv auto b"]
+      expect operator.ask("FREE 1") == "OK"
+    }
+
+    expect is_just_after(start, 0s) and a.hear(1s) == "nothing" and Rig.take_commands() == []
+    expect a.hear() == "READING 4.998 dcv auto #1"
+    for _ in later_lines.lines() { expect a.hear() == called_off }
+    expect b.hear() == "READING 4.998 dcv auto #2" and scripts_logged() == "a b"
+    expect io.read("readings").contains(`#1","in_sequence":true`)
+    expect io.read("readings").contains(`#2","in_sequence":false`)
+  })
+}
+
+test "a script that's freed while the helper is stuck stays called off after its READ fails"
+    with scenarios {
+  with_broker("", _ => {
+    var a = Script.connect("a")
+    expect a.ask("BEGIN") == "OK"
+    Rig.plan("READ", :freezes)
+    a.say("READ")
+    var operator = Script.operator()
+    expect operator.ask("FREE 1") == "OK"
+    expect a.hear() == "ERROR the meter didn't answer in time" and a.ask("END") == called_off
+  })
+}
+
+test "a single reading can't be freed" with scenarios {
+  with_broker("", _ => {
+    var operator = Script.operator(), a = Script.connect("a")
+    Rig.plan("READ", :late(3s))
+    a.say("READ\nREAD")
+    _ = tasks.sleep(1s)
+    expect operator.ask("FREE 1") == "ERROR script 1 has no sequence under way"
+    for serial in 1..=2 { expect a.hear() == "READING 4.998 dcv auto #{serial}" }
+  })
+}
+
+test "a free that has given up on the broker frees nothing later" with scenarios {
+  with_broker("", _ => {
+    var operator = Script.operator(), a = Script.connect("a")
+    expect a.ask("BEGIN") == "OK"
+    log = io.open_to_write("readings")
+    log.lock()
+    a.say("READ")
+    _ = tasks.sleep(1s)
+    operator.say("FREE 1")
+    operator.hang_up()
+    _ = tasks.sleep(1s)
+    log.unlock()
+    expect a.hear() == "READING 4.998 dcv auto #1" and a.ask("END") == "OK"
   })
 }

@@ -31,7 +31,7 @@ pub type Command = set_mode(Mode) | set_range(Range) | read | sync(Token)
 pub type Instruction = command(Command) | begin | end | wait(Duration)
 
 // What an operator's command sends the broker. The reply is any lines to print, and then an Answer.
-pub type Order = status
+pub type Order = status | free(connection: Int)
 
 // A reading is passed on as the helper worded it.
 pub type Answer = ok | reading(Text) | synced(Token) | error(Text)
@@ -63,6 +63,7 @@ pub fn Command.line(self) -> Text {
 pub fn Order.line(self) -> Text {
   match self {
     :status => "STATUS\n"
+    :free(connection) => "FREE {connection}\n"
   }
 }
 
@@ -112,6 +113,7 @@ fn parse_wait(text: [u8]) -> Duration? {
 pub fn parse_order(line: [u8]) -> Order? {
   match (try line.utf8()).words().list() {
     ["STATUS"] => :status
+    ["FREE", number] => :free(try number.to_int())
     else => none
   }
 }

@@ -2,6 +2,10 @@ test "a command reads back as it was written" (command: Command) {
   expect parse_command(command.line().trim_suffix("\n")) == command
 }
 
+test "an order reads back as it was written" (order: Order) {
+  expect parse_order(order.line().trim_suffix("\n")) == order
+}
+
 test "commands" {
   expect parse_command("  RANGE \t0.2 ") == :set_range(:up_to_0_2)
   expect parse_command("MODE ohms") == :set_mode(:ohms)

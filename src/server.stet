@@ -83,7 +83,7 @@ pub fn run(pipes: Path, log: Path, helper_command: exec.Command, options: Option
   claim never uses Broker.ask except [Server.hear_script]
   claim never uses Broker.leave except [Server.hear_script, Server.call_roll]
   claim never uses Broker.withdraw except [Server.turn_away, Server.call_roll]
-  claim never uses Broker.call_off_sequence except [Server.end_idle_sequence]
+  claim never uses Broker.call_off_sequence except [Server.end_idle_sequence, Server.free]
 
   // The same goes for all that reaches a script or the log.
   claim never uses Connection.answer except [Server.answer]
@@ -227,7 +227,7 @@ fn Server.deliver(edit self, outcome: Outcome) {
   claim before Logbook.record(_, recorded, name, in_sequence) {
     recorded == outcome
       and name == (old @scripts)[outcome.request.script].name
-      and in_sequence == (old @broker.holder == outcome.request.script)
+      and in_sequence == outcome.request.is_sequence
   }
 
   claim before Server.answer(_, id, answer) {
@@ -242,7 +242,7 @@ fn Server.deliver(edit self, outcome: Outcome) {
   name = @scripts[id].name
 
   // A reading that has been taken is logged even if a signal is stopping the broker.
-  answer = as_cleanup(() => @logbook.record(outcome, name, in_sequence: @broker.holder == id))
+  answer = as_cleanup(() => @logbook.record(outcome, name, outcome.request.is_sequence))
   if answer is :error(reason) { Log.line("no reading for {name}: {reason}") }
   @answer(id, answer)
   @last_outcome_at = Clock.monotonic()
@@ -291,25 +291,52 @@ fn Server.ask(edit self, id: ScriptId, line: Line) -> Answer? {
 }
 
 fn Server.hear_operators(edit self) {
-  // Looking changes nothing.
-  claim identical(self, Server { ..old self, operators: @operators })
+  // Looking changes nothing, and nor does anything else but calling a sequence off.
+  claim Broker.call_off_sequence called
+    or identical(self, Server { ..old self, operators: @operators })
+  claim identical(self, Server { ..old self, operators: @operators, broker: @broker })
+  claim before Server.free(_, id) {
+    last protocol.parse_order returned some(:free(number)) and number == Int(id)
+  }
 
   for at in 0..@operators.size {
     @operators[at].exchange()
     line = @operators[at].next_line() else continue
-    reply = @obey(line)
+
+    // One that has given up has told its user that it failed.
+    reply = if @operators[at].is_abandoned() { "" } else { @obey(line) }
     @operators[at].reply(reply)
   }
 
   @operators.retain(operator => not operator.is_over())
 }
 
-fn Server.obey(self, line: Line) -> Text {
+fn Server.obey(edit self, line: Line) -> Text {
   match if line is :whole(bytes) { protocol.parse_order(bytes) } else { none } {
-    some(:status) =>
+    some(:status) => {
       status.report(@broker, @scripts, @turn_began_at, Clock.monotonic()) + Answer.ok.line()
+    }
+    some(:free(number)) => @free(ScriptId(number)).line()
     none => Answer.error("unknown command").line()
   }
+}
+
+fn Server.free(edit self, id: ScriptId) -> Answer {
+  // It's that script's sequence that's called off, and a refusal changes nothing.
+  claim (result == :ok) == (old self).broker.is_in_sequence(id)
+  claim if result == :ok { @broker.called_off.has(id) } else { identical(self, old self) }
+  claim before Broker.call_off_sequence(state) { state.holder == id }
+
+  if not @broker.settings.has(id) { return :error("there's no script {Int(id)}") }
+  if not @broker.is_in_sequence(id) { return :error("script {Int(id)} has no sequence under way") }
+
+  // It may have been freed already, and be finishing a reading.
+  if @broker.holder == id {
+    Log.line("{@scripts[id].name} was freed, so its sequence was called off")
+    @broker.call_off_sequence()
+  }
+
+  :ok
 }
 
 // A script isn't idle while it's waiting for the meter.

@@ -13,7 +13,7 @@ pub fn report(
   // This has each script's state and seconds, in the order that they're listed.
   var states = Map<ScriptId, Text>()
   if (broker.holder else broker.meter.job?.script) is some(id) {
-    use = if broker.holder is none { "reading" } else { "sequence" }
+    use = if broker.is_in_sequence(id) { "sequence" } else { "reading" }
     states[id] = "{use} {(now - turn_began_at).seconds()}"
   }
 

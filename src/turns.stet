@@ -4,7 +4,8 @@ import ./protocol { Settings }
 
 pub type ScriptId = distinct Int
 
-// A request is for one reading, or for a whole sequence that begins with these settings.
+// In the queue, a request is for one reading, or for a whole sequence that begins with these
+// settings. At the meter it's for one reading, and `is_sequence` says whether that's part of one.
 pub data Request { script: ScriptId, settings: Settings, is_sequence: Bool = false }
 
 // Tickets are numbered in the order that the requests came.

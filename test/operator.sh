@@ -18,12 +18,16 @@ shows() {
   [ "$(sed -E 's/^([0-9]+ [a-z]+) [0-9]+ /\1 N /' bench.stdout)" = "$1" ]
 }
 
-# With no broker, it gives up and leaves no pipes.
-mkdir empty
+# With no broker, each gives up and leaves no pipes.
+mkdir empty vacant
 (folder=empty; exits 1 status) &
 alone=$!
+(folder=vacant; exits 1 free 1) &
+alone="$alone $!"
 exits 1 status
 exits 2 status 1
+exits 2 free
+exits 2 free x
 
 start_broker --helper "$PROGRAM" -- simulate --switch-time 0s
 exits 0 status
@@ -46,7 +50,26 @@ done
 for looker in $lookers; do wait $looker; done
 [ "$(cat seen* | wc -l)" = 40 ] || fail "not just the two scripts were listed"
 
+exits 1 free 2
+grep -q "^benchmeter: script 2 has no sequence under way$" bench.stderr
+exits 1 free 99
+exits 0 free 1
+[ ! -s bench.stdout ] || fail "free printed something"
+grep -q '"a" was freed' broker.err
+hear 5 "READING 4.998 dcv auto #1"
+shows "1 called-off - ohms auto a
+2 idle - dcv auto b" || fail "$(cat bench.stdout)"
+ask 3 END "ERROR the sequence was called off"
+
+# A script that won't wait gets none of its sequence's readings.
+ask 3 BEGIN OK
+[ "$(printf 'WAIT 0s\nBEGIN\nREAD\nREAD\nEND\n' | "$PROGRAM" connect --pipes bench c)" = "OK
+ERROR the meter is busy
+ERROR the sequence was called off
+ERROR the sequence was called off
+ERROR the sequence was called off" ] || fail "it got other answers"
+
 stop_broker
-wait $alone
+for job in $alone; do wait $job; done
 grep -q "no broker" empty.stderr
-[ -z "$(ls -A empty)$(ls -A bench)" ] || fail "pipes were left behind"
+[ -z "$(ls -A empty)$(ls -A vacant)$(ls -A bench)" ] || fail "pipes were left behind"
