@@ -7,7 +7,7 @@ import tasks
 import server/scenarios
 import ./logbook { Entry }
 import ./protocol { Mode, Range, Settings }
-import ./workshop { Rig, RigState, Script, Trouble, with_broker }
+import ./workshop { Rig, RigState, Script, Trouble, is_just_after, with_broker }
 
 with Rig = RigState.new()
 
@@ -275,6 +275,101 @@ test "whatever is done to a resting meter is undone, and a busy one is sent no n
       }
 
       if in_sequence { expect script.ask("END") == "OK" }
+    }
+  })
+}
+
+const busy = "ERROR the meter is busy"
+const called_off = "ERROR the sequence was called off"
+
+// A script that limits its waits, and notes the readings that it gets.
+type Hurrier {
+  script: Script,
+  rng: random.Rng,
+  readings: List<Text> = [],
+  // From each BEGIN's OK to the END that closed it, if that END got OK too.
+  unbroken: List<Span> = [],
+}
+
+fn Hurrier.work(edit self) {
+  for _ in 0..6 {
+    _ = tasks.sleep(@rng.below(400) * 1ms)
+    limit = [0s, 300ms, 1s, 1h][@rng.below(4)]
+    expect @script.ask("WAIT {limit}") == "OK"
+    expect @script.ask("MODE {["dcv", "ohms"][@rng.below(2)]}") == "OK"
+    is_sequence = @rng.below(2) == 0
+    start = Clock.monotonic()
+    answer = @script.ask(if is_sequence { "BEGIN" } else { "READ" })
+    if answer == busy { expect is_just_after(start, limit) }
+    if is_sequence {
+      expect answer == "OK" or answer == busy
+      @run_sequence(has_meter: answer == "OK")
+    } else if answer != busy {
+      @keep(answer)
+    }
+  }
+}
+
+fn Hurrier.run_sequence(edit self, has_meter: Bool) {
+  from = Clock.monotonic()
+  var is_broken = not has_meter
+  for _ in 0..3 {
+    answer = @script.ask("READ")
+    if is_broken { expect answer == called_off }
+    if answer == called_off { is_broken = true } else { @keep(answer) }
+  }
+
+  to = Clock.monotonic()
+  answer = @script.ask("END")
+  expect answer == called_off or (answer == "OK" and not is_broken)
+  if answer == "OK" { @unbroken.push(Span { from, to }) }
+}
+
+fn Hurrier.keep(edit self, answer: Str) {
+  @readings.push(answer.strip_prefix("READING ") else panic("it got {answer}"))
+}
+
+// Looks and frees at random until it's canceled, and notes when each script was freed.
+type Meddler { script: Script, rng: random.Rng, freed: List<(Int, MonotonicTime)> = [] }
+
+fn Meddler.work(edit self, scripts: Int) {
+  while tasks.sleep(@rng.below(300) * 1ms) is :woke {
+    tasks.uncanceled(1s, () => {
+      states = @script.status().map(line => copy (line.words().get(1) else panic("no state")))
+      expect states.size == scripts
+      expect states[1..].all(state => state != "sequence" and state != "reading")
+
+      index = @rng.below(scripts)
+      if @script.ask("FREE {index + 1}") == "OK" { @freed.push((index, Clock.monotonic())) }
+    })
+  }
+}
+
+test "scripts that give up, and an operator who frees them, cause no stray reading" (seed: u32)
+    with scenarios {
+  with_broker("", _ => {
+    var rng = random.new(seed), hurriers = List<Hurrier>()
+    for _ in 0..100 { Rig.plan("READ", :late(rng.below(300) * 1ms)) }
+    for number in 0..4 {
+      script = Script.connect("script{number}")
+      hurriers.push(Hurrier { script, rng: random.new(u32(rng.below(1 << 30))) })
+    }
+
+    var meddler = Meddler { script: Script.operator(), rng }
+    tasks.cancel_when_with(
+      edit meddler,
+      () => tasks.each(edit hurriers, (_, hurrier) => hurrier.work()),
+      other => other.work(4) catch e { panic("{e}") },
+    )
+
+    // The meter took, and the log has, just the readings that the scripts got.
+    _ = tasks.sleep(1m)
+    expect hurriers.flat_map(hurrier => hurrier.readings).sorted() == Rig.readings().sorted()
+    expect logged().map(entry => entry.reading) == Rig.readings()
+
+    // No sequence that was freed passed for a whole one.
+    for (index, at) in meddler.freed {
+      expect not hurriers[index].unbroken.any(span => span.from <= at <= span.to)
     }
   })
 }
