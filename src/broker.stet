@@ -19,6 +19,7 @@ pub type Broker {
   wait_limits: Map<ScriptId, Duration> = Map(),
 }
   // During a sequence, the meter works for nobody else.
+  claim if @holder is some(holder) { @settings.has(holder) }
   claim if @holder is some(holder) and @meter.job is some(job) { job.script == holder }
 
   // Every request belongs to a connected script, and has that script's own settings.
@@ -43,6 +44,7 @@ pub type Broker {
     if @meter.job is some(job) and @called_off.has(job.script) { old @meter.job == job }
   }
 
+  // A reading is marked as part of a sequence just if it began in one.
   claim if @meter.job is some(job) {
     job.is_sequence == (@holder == job.script or @called_off.has(job.script))
   }
@@ -200,6 +202,8 @@ fn Broker.begin(edit self, request: Request) -> Answer? {
 }
 
 fn Broker.end(edit self, script: ScriptId) -> Answer {
+  proved require not @owes(script)
+
   if @holder == script {
     @holder = none
     return :ok

@@ -83,6 +83,7 @@ pub fn run(pipes: Path, log: Path, helper_command: exec.Command, options: Option
   claim never uses Broker.ask except [Server.hear_script]
   claim never uses Broker.leave except [Server.hear_script, Server.call_roll]
   claim never uses Broker.withdraw except [Server.turn_away, Server.call_roll]
+  claim never uses Server.turn_away except [Server.end_long_waits]
   claim never uses Broker.call_off_sequence except [Server.end_idle_sequence, Server.free]
 
   // The same goes for all that reaches a script or the log.
@@ -295,8 +296,8 @@ fn Server.hear_operators(edit self) {
   claim Broker.call_off_sequence called
     or identical(self, Server { ..old self, operators: @operators })
   claim identical(self, Server { ..old self, operators: @operators, broker: @broker })
-  claim before Server.free(_, id) {
-    last protocol.parse_order returned some(:free(number)) and number == Int(id)
+  claim before Broker.call_off_sequence(state) {
+    last protocol.parse_order returned some(:free(number)) and state.holder == ScriptId(number)
   }
 
   for at in 0..@operators.size {
@@ -371,6 +372,14 @@ fn Server.first_wait_deadline(self) -> MonotonicTime? {
 }
 
 fn Server.end_long_waits(edit self) {
+  // Nobody is turned away before its own limit has run out.
+  claim before Server.turn_away(server, id) {
+    any Clock.monotonic() returned now {
+      server.scripts.get(id) is some(script)
+        and now >= script.asked_at + server.broker.wait_limit(id)
+    }
+  }
+
   now = Clock.monotonic()
   for id in @broker.turns.scripts() {
     if now >= @wait_deadline(id) { @turn_away(id) }
@@ -446,6 +455,7 @@ fn Server.use_meter(edit self) {
 
   while not tasks.is_canceled() {
     invariant @knows_helper()
+    invariant Helper.send.calls.size == Broker.next_command.calls.size
 
     @call_roll()
     if @linger_deadline() is some(deadline) and Clock.monotonic() < deadline { return }
