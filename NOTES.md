@@ -34,7 +34,9 @@
 - After a sequence is called off, its script's `READ`s and `BEGIN`s get an error until it sends `END`, which gets one too.
 - A sequence has no limit on its length, so long as its script keeps talking. One that loops keeps all the others waiting, until it's freed.
 - A script that's freed during a `READ` is listed in `sequence` until that ends, and freeing it again meanwhile also exits with 0. A `READ` is under way from when the broker takes its line, even if its settings have yet to be sent.
-- `free` takes any integer of 64 bits as a number, so it exits with 1 for 0 or a negative one.
+- `status` and `free` reach the broker through pipes in its folder whose names end in .order and .reply. They use up no connection number. A `free` that has already given up when the broker reads it frees nothing.
+- `status` also shows `?` for a line or paragraph separator, a mark that changes the direction of text, and a byte that isn't UTF-8.
+- `free` takes any signed 64-bit integer as a number, so it exits with 1 for 0 or a negative one.
 - A script that closes its pipes gives up its sequence. If it closes only NAME.out, that's noticed at its next answer. A reading that it had already asked for may still be taken and logged, unless it closed both pipes before its turn came.
 - A script that doesn't read its answers holds up only itself, unless it's in a sequence, where that counts as being idle.
 - A helper's line makes no sense if it isn't UTF-8, or has a tab or another control character inside it.

@@ -35,6 +35,26 @@ The broker can't see the meter's knob, or that it was switched off and on. So if
 
 `benchmeter simulate --help` shows how to make the simulated meter slow or late.
 
+## Seeing who has the meter, and freeing it
+`benchmeter status --pipes bench` prints a line for each connected script, all as of one moment. The one with the meter comes first, then those waiting, oldest first, then the rest by number.
+
+    1 sequence 3 ohms 2 defib
+    4 waiting 2 aca auto ecg-4711
+    2 idle - dcv auto pump
+
+A line has the script's connection number, its state, whole seconds, its own mode and range, and its name, with `?` for a control character.
+
+| State | Meaning | Seconds since |
+|-|-|-|
+| `sequence`, `reading` | It has the meter, for a sequence or for one `READ` | Its turn came |
+| `waiting` | Its request is in the queue | That joined the queue |
+| `called-off` | Its sequence was called off, and it has yet to send `END` | `-` |
+| `idle` | None of those | `-` |
+
+`benchmeter free --pipes bench 1` calls off that script's sequence, as `--max-idle` does, and the broker reports it on standard error. A `READ` that's under way ends as usual, and `free` doesn't wait for it. If the script has no sequence under way, or there's no such script, `free` says so and exits with 1.
+
+Whoever may connect a script may use both commands. They take no turn, and work while the helper is stuck. They exit with 1 if no broker answers within 10 seconds, and with 2 for wrong arguments.
+
 ## The protocol
 Each line gets one answer, in order. Any answer may be `ERROR` and a reason.
 
@@ -46,6 +66,11 @@ Each line gets one answer, in order. Any answer may be `ERROR` and a reason.
 | `SYNC 7`, with any integer | `SYNC` and the integer, as it was written | Marks the end of all earlier answers |
 | `BEGIN` | `OK`, when the script has the meter | Starts a sequence that no other script can break |
 | `END` | `OK`, if the sequence was unbroken | Ends it |
+| `WAIT 30s`, with a length of time as in the options, or `WAIT forever` | `OK` | Limits how long each later `READ` or `BEGIN` stays in the queue. A script starts with forever |
+
+A request that has been in the queue for its limit leaves it, and gets `ERROR the meter is busy`. If the meter is free just then, lingering ends and the next turn is first chosen as usual, so `WAIT 0s` means now or not at all. A limit gives no priority, and doesn't apply once the turn has come. A `BEGIN` that runs out counts as a sequence that was called off, so its script has to send `END`.
+
+A waiting script that has closed both its pipes, as a killed one has, leaves the queue within a second, and no reading is taken for it. One that has closed only NAME.in still gets its answers.
 
 A helper for a real meter speaks the first four on its standard input and output. After a timeout or a nonsensical answer, the broker sends it `SYNC` with a new number, ignores all until that comes back, and sets the mode and range again. If it doesn't come back, the helper is stopped and started anew.
 
@@ -69,20 +94,23 @@ A reading that can't be logged is withheld, and its script gets an error. What t
 - **Each request carries its own script's settings,** which no other script can change (src/broker.stet).
 - **A reading goes only to the connection of the script that asked,** and no script is given a reading but one that the broker accepted (src/server.stet).
 - **A reading is logged before it's handed on,** as one line of JSON that's added to the broker's log file. That line has the reading, the script and the request's settings. The logbook only turns a reading into an error if logging it fails. Once a write has failed, for any reason but another program's lock, it adds no line until a repair has succeeded. That the repair makes the log safe is only tested (src/logbook.stet, src/server.stet).
-- **No request in the queue is overtaken more often than the limit allows.** One only leaves the queue to be given the meter. A request that needs no switch goes first, if the limit lets it. A whole sequence counts as one request, and the count starts when the broker reads the request. That it reads them in the order they came is only tested (src/turns.stet, src/broker.stet).
+- **No request in the queue is overtaken more often than the limit allows.** One that leaves the queue without its turn overtakes nobody, and the others keep their places and their counts. A request that needs no switch goes first, if the limit lets it. A whole sequence counts as one request, and the count starts when the broker reads the request. That it reads them in the order they came is only tested (src/turns.stet, src/broker.stet).
 - **During a sequence, the helper is only sent that script's commands.** A sequence lasts until its script sends `END` or leaves, or it's called off. `END` only gets `OK` if the script still has the meter. Once it's called off, `READ`, `BEGIN` and that `END` get only errors (src/broker.stet).
+- **A request that's told the meter is busy never reaches the meter.** By then it's neither in the queue nor at the meter. Nobody is turned away before its limit has passed, and only a script's own `WAIT` changes its limit. That the limit is counted from the right moment, and that a request does leave when it runs out, are only tested (src/broker.stet, src/server.stet).
+- **A script whose sequence was freed, or whose `BEGIN` ran out, begins no reading until it has sent `END`,** which gets an error. It can only finish the reading that it had begun. `free` succeeds just if that script has a sequence under way, calls off no other, and otherwise changes nothing (src/broker.stet, src/server.stet).
+- **Answering `status` changes nothing** in the queue, the meter, the scripts' connections or the times that limits are counted from. That its coming and going moves no limit either, and what it prints, are only tested (src/server.stet).
 - **Chatter puts off no time limit.** Only a new command starts the helper's time again, and no line from another script starts a sequence's idle time again. When the broker checks a limit that has run out, it acts on it. That each limit is counted from the right moment is only tested (src/server.stet).
 
 ## What's only tested
-- That the broker wakes in time to check those limits, that every line gets its answer, and that lingering ends.
+- That the broker wakes in time to check those limits, that every line gets its answer, and that lingering ends, early if a `WAIT` runs out.
 - Splitting and parsing lines, and the wording of commands and answers. That each of the helper's lines is heard once and in order, and that a script's lines come from its own pipe.
-- Pairing NAME.in with NAME.out, telling that a script has left, and writing the rest of an answer that didn't fit in its pipe.
+- Pairing NAME.in with NAME.out, telling that a script has left, taking it out of the queue in time, and writing the rest of an answer that didn't fit in its pipe.
 - That a folder has only one broker.
 - That a change of range goes before a change of mode, and that the oldest request wins a tie.
 - That a logged line's time is right, and that it outlasts a crash or a power cut, even after disk errors. That the log recovers once the disk works, and that a repair removes no other line.
-- Stopping the helper, signals, the options and `connect`.
+- Stopping the helper, signals, the options, `connect`, and how `status` and `free` reach the broker.
 
-src/server.tests, src/crowd.tests and src/lobby.tests run the whole broker in simulated time, with a helper that's late, repeats itself, babbles, freezes or dies, a meter whose knob is turned, and a disk that fails. The scripts in test/ use real pipes and processes, and one runs a hundred scripts at once.
+src/server.tests, src/waiting.tests, src/operator.tests, src/crowd.tests and src/lobby.tests run the whole broker in simulated time, with a helper that's late, repeats itself, babbles, freezes or dies, a meter whose knob is turned, and a disk that fails. The scripts in test/ use real pipes and processes, and one runs a hundred scripts at once.
 
 ## What's checked at run time
-That a script's line is only taken when it has no request open, and that a script is only answered when it's owed an answer, are checked on every call. If either failed, the broker would stop.
+That a script's line is only taken when it has no request open, that only a waiting request is taken out of the queue, and that a script is only answered when it's owed an answer, are checked on every call. If one failed, the broker would stop.
