@@ -24,6 +24,16 @@ mkdir empty vacant
 alone=$!
 (folder=vacant; exits 1 free 1) &
 alone="$alone $!"
+
+# Nor does it print a part of the list, if the broker stalls in its reply.
+mkdir stalled
+"$PROGRAM" status --pipes stalled > stalled.stdout 2> stalled.stderr &
+stalled=$!
+eventually test -p stalled/operator-$stalled.reply
+exec 7> stalled/operator-$stalled.reply
+echo "1 idle - dcv auto a" >&7
+rm stalled/*
+
 exits 1 status
 exits 2 status 1
 exits 2 free
@@ -72,4 +82,7 @@ ERROR the sequence was called off" ] || fail "it got other answers"
 stop_broker
 for job in $alone; do wait $job; done
 grep -q "no broker" empty.stderr
+if wait $stalled; then fail "it took a part for the whole"; fi
+grep -q "the broker didn't answer" stalled.stderr
+[ ! -s stalled.stdout ] || fail "it printed a part"
 [ -z "$(ls -A empty)$(ls -A vacant)$(ls -A bench)" ] || fail "pipes were left behind"
