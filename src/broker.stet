@@ -246,6 +246,7 @@ pub fn Broker.withdraw(edit self, script: ScriptId) {
 // returns its script, which is now owed an OK.
 pub fn Broker.start_turn(edit self) -> ScriptId? {
   claim identical(@settings, old @settings) and identical(@called_off, old @called_off)
+  claim identical(@wait_limits, old @wait_limits)
   claim if old @holder is not none { identical(self, old self) } else { @holder == result }
 
   // The meter goes to the very request that left the queue. Otherwise nothing changes.
