@@ -1,12 +1,12 @@
 # Notes
 
 ## Open questions
-- **Should a script that's killed after its turn has come still be read for?** The ticket only speaks of waiting scripts, so it is. If the helper is slow to resynchronize or to switch, that reading may be taken seconds after the script has gone.
+- **Should an urgent request be let past `--max-overtakes`?** The ticket prefers it to older ordinary requests and doesn't mention the limit, but SPEC.md says that no request is overtaken more than the allowed number of times. So the limit wins: an urgent request waits for any older one that has reached it, and with `--max-overtakes 0` it gains nothing.
 
 ## Rules that must always hold
 1. A reading goes only to the script that asked for it.
 2. A reading is taken under the mode and range that its script chose, whatever the others did.
-3. No request is overtaken by later ones more than the allowed number of times.
+3. No request is overtaken by later ones, urgent or not, more than the allowed number of times.
 4. Nobody else's command reaches the meter in the middle of a script's sequence.
 5. After a timeout, the helper is resynchronized before it's used again, so a late reading never answers another question.
 6. A reading is in the log, with its settings, before its script sees it.
@@ -16,10 +16,13 @@
 10. A request that's told the meter is busy never reaches the meter.
 11. A script whose sequence was freed, or whose `BEGIN` ran out, begins no reading until it has sent `END`, and that `END` gets an error.
 12. Looking changes nothing: `status` alters no script's turn, answers or time limits.
+13. Only a script's own `URGENT` changes whether its requests are urgent.
+14. An urgent reading is taken under its own script's settings, and so is the next ordinary one.
 
 ## Other rules
 - A request joins the queue when the broker reads it, which is once its script's earlier lines have been answered. Those that come while the broker waits for the log or stops a helper are queued in the order that their scripts began to write. Those that come at the same instant are queued in no promised order.
-- Of the requests that may go next, one that needs no switch goes first, then one that needs only a new range. The oldest wins a tie.
+- Of the requests that may go next, the oldest urgent one goes first. If none is urgent, one that needs no switch goes first, then one that needs only a new range, and the oldest wins a tie.
+- `URGENT` is also accepted during a sequence, and after one has been called off. It then matters from the script's next request that has to queue.
 - `MODE` and `RANGE` are answered at once, and only reach the meter at the script's next `READ`. If the helper refuses one then, that `READ` gets the error.
 - The meter's rest is counted from when its last reading came, so it includes any wait for the log, and for the helper to answer `SYNC`. The time that a `READ`'s own settings take doesn't count, so a slow change of range isn't a rest.
 - Turns are chosen by the settings last confirmed, even after a rest.
