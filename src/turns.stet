@@ -1,12 +1,17 @@
-// Decides whose turn at the meter is next. A request that suits the meter's present settings may
-// overtake earlier ones, but only as often as the limit allows.
+// Decides whose turn at the meter is next. A request that's urgent, or that suits the meter's
+// present settings, may overtake earlier ones, but only as often as the limit allows.
 import ./protocol { Settings }
 
 pub type ScriptId = distinct Int
 
 // In the queue, a request is for one reading, or for a whole sequence that begins with these
 // settings. At the meter it's for one reading, and `is_sequence` says whether that's part of one.
-pub data Request { script: ScriptId, settings: Settings, is_sequence: Bool = false }
+pub data Request {
+  script: ScriptId,
+  settings: Settings,
+  is_sequence: Bool = false,
+  is_urgent: Bool = false,
+}
 
 // Tickets are numbered in the order that the requests came.
 pub data Waiting { request: Request, ticket: Size, times_overtaken: Size }
@@ -78,6 +83,14 @@ pub spec fn Turns.may_serve(self, settings: Settings) -> Bool {
   }
 }
 
+// The request at this position is urgent, and all that are ahead of it are ordinary ones that may
+// still be overtaken.
+spec fn Turns.may_hurry(self, at: Int) -> Bool {
+  0 <= at < @waiting.size and @waiting[at].request.is_urgent and every ahead in 0..at {
+    not @waiting[ahead].request.is_urgent and @waiting[ahead].times_overtaken < @max_overtakes
+  }
+}
+
 pub fn Turns.add(edit self, request: Request) {
   claim was_added(request, old self, self) and @max_overtakes == old @max_overtakes
 
@@ -94,16 +107,22 @@ pub fn Turns.withdraw(edit self, script: ScriptId) -> Request {
   @waiting.remove(position).request
 }
 
-// Removes and returns the request that needs the least switching, of those that may go now. The
-// oldest wins a tie. `current` is none if the meter's settings aren't known.
+// Of the requests that may go now, removes and returns the oldest urgent one, or else the one that
+// needs the least switching. The oldest wins a tie. `current` is none if the meter's settings
+// aren't known.
 pub fn Turns.take_next(edit self, current: Settings?) -> Request? {
   claim (result is none) == (old @waiting).is_empty()
   claim @max_overtakes == old @max_overtakes
   claim if result is some(request) { was_served(request, old self, self) }
 
-  // The meter isn't switched while a request that needs no switch may go.
+  // The oldest urgent request goes first if the limit lets it, whatever the settings.
+  claim every at in 0..(old @waiting).size {
+    if (old self).may_hurry(at) { result == (old @waiting)[at].request }
+  }
+
+  // Only for an urgent request is the meter switched while one that needs no switch may go.
   claim if current is some(settings) and (old self).may_serve(settings) {
-    result?.settings == settings
+    result is some(request) and (request.settings == settings or request.is_urgent)
   }
 
   position = try @choose(current)
@@ -114,10 +133,12 @@ pub fn Turns.take_next(edit self, current: Settings?) -> Request? {
 }
 
 // Whether the next turn needs the meter to be switched, though a request for its current settings
-// could still go first if one came now.
+// could still go first if one came now. No switch is worth keeping an urgent request waiting.
 pub fn Turns.could_save_switch(self, current: Settings) -> Bool {
   not @waiting.is_empty() and @waiting.all(each => {
-    each.request.settings != current and each.times_overtaken < @max_overtakes
+    not each.request.is_urgent
+      and each.request.settings != current
+      and each.times_overtaken < @max_overtakes
   })
 }
 
@@ -125,7 +146,9 @@ fn Turns.choose(self, current: Settings?) -> Size? {
   // Nothing behind a request that has reached the limit may go before it.
   blocker = @waiting.find_where(each => each.times_overtaken >= @max_overtakes)
   end = if blocker is some(at) { at + 1 } else { @waiting.size }
-  @waiting[..end].find_min_by(each => switches_needed(current, each.request.settings))
+  candidates = @waiting[..end]
+  candidates.find_where(each => each.request.is_urgent)
+    else candidates.find_min_by(each => switches_needed(current, each.request.settings))
 }
 
 // A change of mode takes a change of range too.
