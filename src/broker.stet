@@ -17,6 +17,8 @@ pub type Broker {
   pub readonly called_off: Set<ScriptId> = Set(),
   // What each script's last WAIT said.
   wait_limits: Map<ScriptId, Duration> = Map(),
+  // The scripts whose last URGENT said on.
+  urgent: Set<ScriptId> = Set(),
 }
   // During a sequence, the meter works for nobody else.
   claim if @holder is some(holder) { @settings.has(holder) }
@@ -25,6 +27,10 @@ pub type Broker {
   // Every request belongs to a connected script, and has that script's own settings.
   claim every each in @turns.waiting { @settings.get(each.request.script) == each.request.settings }
   claim if @meter.job is some(job) { @settings.get(job.script) == job.settings }
+
+  // A waiting request is urgent just if its script is, and that ends when the script leaves.
+  claim every each in @turns.waiting { each.request.is_urgent == @urgent.has(each.request.script) }
+  claim every script in @urgent { @settings.has(script) }
 
   // A script has one request open at most, so an answer can only be to that one.
   claim every later in 0..@turns.waiting.size {
@@ -77,7 +83,7 @@ pub fn Broker.wait_limit(self, script: ScriptId) -> Duration {
 pub fn Broker.join(edit self, script: ScriptId) {
   require not @settings.has(script)
   claim identical(self, Broker { ..old self, settings: @settings })
-  claim @settings.get(script) == Settings {}
+  claim @settings.get(script) == Settings {} and not @urgent.has(script)
   claim every other: ScriptId {
     other == script or @settings.get(other) == old @settings.get(other)
   }
@@ -94,12 +100,14 @@ pub fn Broker.leave(edit self, script: ScriptId) {
     other == script
       or (@settings.get(other) == old @settings.get(other)
         and @called_off.has(other) == old @called_off.has(other)
+        and @urgent.has(other) == old @urgent.has(other)
         and @wait_limit(other) == (old self).wait_limit(other))
   }
 
   if @holder == script { @holder = none }
   @called_off.swap_remove(script)
   @wait_limits.swap_remove(script)
+  @urgent.swap_remove(script)
   @settings.swap_remove(script)
 }
 
@@ -111,7 +119,7 @@ pub fn Broker.ask(edit self, script: ScriptId, instruction: Instruction) -> Answ
   // A script's commands change its own settings, as they would a meter's, and nobody else's.
   claim @settings.get(script) == match instruction {
     :command(command) => (old @settings[script]).after(command)
-    :begin | :end | :wait(_) => old @settings[script]
+    :begin | :end | :wait(_) | :urgent(_) => old @settings[script]
   }
 
   claim every other: ScriptId {
@@ -126,6 +134,17 @@ pub fn Broker.ask(edit self, script: ScriptId, instruction: Instruction) -> Answ
         limit
       } else {
         (old self).wait_limit(each)
+      }
+  }
+
+  // URGENT is accepted at once too, and only the script's own next one changes what it said.
+  claim if instruction is :urgent(_) { result == :ok }
+  claim every each: ScriptId {
+    @urgent.has(each)
+      == if each == script and instruction is :urgent(is_on) {
+        is_on
+      } else {
+        old @urgent.has(each)
       }
   }
 
@@ -155,6 +174,7 @@ pub fn Broker.ask(edit self, script: ScriptId, instruction: Instruction) -> Answ
     script,
     settings: old @settings[script],
     is_sequence: instruction is :begin or old @holder == script,
+    is_urgent: old @urgent.has(script),
   }
 
   claim if result is not none {
@@ -166,18 +186,23 @@ pub fn Broker.ask(edit self, script: ScriptId, instruction: Instruction) -> Answ
   }
 
   settings = @settings[script]
+  is_urgent = @urgent.has(script)
   match instruction {
     :command(:sync(token)) => :synced(token)
     :command(:read) =>
-      @ask_for_reading(Request { script, settings, is_sequence: @holder == script })
+      @ask_for_reading(Request { script, settings, is_sequence: @holder == script, is_urgent })
     :command(change) => {
       @settings[script] = settings.after(change)
       :ok
     }
-    :begin => @begin(Request { script, settings, is_sequence: true })
+    :begin => @begin(Request { script, settings, is_sequence: true, is_urgent })
     :end => @end(script)
     :wait(limit) => {
       @wait_limits[script] = limit
+      :ok
+    }
+    :urgent(is_on) => {
+      if is_on { @urgent.add(script) } else { @urgent.swap_remove(script) }
       :ok
     }
   }
@@ -185,6 +210,7 @@ pub fn Broker.ask(edit self, script: ScriptId, instruction: Instruction) -> Answ
 
 fn Broker.ask_for_reading(edit self, request: Request) -> Answer? {
   proved require request.is_sequence == (@holder == request.script)
+  proved require request.is_urgent == @urgent.has(request.script)
   proved require @settings.get(request.script) == request.settings, not @owes(request.script)
 
   if @called_off.has(request.script) { return :error(was_called_off) }
@@ -193,6 +219,7 @@ fn Broker.ask_for_reading(edit self, request: Request) -> Answer? {
 }
 
 fn Broker.begin(edit self, request: Request) -> Answer? {
+  proved require request.is_urgent == @urgent.has(request.script)
   proved require @settings.get(request.script) == request.settings, not @owes(request.script)
 
   if @called_off.has(request.script) { return :error(was_called_off) }
@@ -246,7 +273,7 @@ pub fn Broker.withdraw(edit self, script: ScriptId) {
 // returns its script, which is now owed an OK.
 pub fn Broker.start_turn(edit self) -> ScriptId? {
   claim identical(@settings, old @settings) and identical(@called_off, old @called_off)
-  claim identical(@wait_limits, old @wait_limits)
+  claim identical(@wait_limits, old @wait_limits) and identical(@urgent, old @urgent)
   claim if old @holder is not none { identical(self, old self) } else { @holder == result }
 
   // The meter goes to the very request that left the queue. Otherwise nothing changes.

@@ -26,9 +26,9 @@ fn is_integer(text: Str) -> Bool {
 
 pub type Command = set_mode(Mode) | set_range(Range) | read | sync(Token)
 
-// A script may send all that the helper takes, BEGIN and END around a sequence, and WAIT to limit
-// how long its requests stay in the queue.
-pub type Instruction = command(Command) | begin | end | wait(Duration)
+// A script may send all that the helper takes, BEGIN and END around a sequence, WAIT to limit how
+// long its requests stay in the queue, and URGENT to say whether they're in a hurry.
+pub type Instruction = command(Command) | begin | end | wait(Duration) | urgent(Bool)
 
 // What an operator's command sends the broker. The reply is any lines to print, and then an Answer.
 pub type Order = status | free(connection: Int)
@@ -81,6 +81,7 @@ pub table BadCommand | message: Str {
   unknown_mode       | "unknown mode"
   unknown_range      | "unknown range"
   bad_wait           | "WAIT takes a length of time, such as 30s, or forever"
+  bad_urgent         | "URGENT takes on or off"
 }
 
 pub fn parse_command(line: [u8]) -> Command {
@@ -99,6 +100,14 @@ pub fn parse_instruction(line: [u8]) -> Instruction {
   if line.trim() == "END" { return :end }
   if line.words().first() == "WAIT" {
     return :wait(parse_wait(line.trim()["WAIT".size..].trim()) else fail BadCommand.bad_wait)
+  }
+
+  if line.words().first() == "URGENT" {
+    return match line.words().list() {
+      [_, "on"] => :urgent(true)
+      [_, "off"] => :urgent(false)
+      else => fail BadCommand.bad_urgent
+    }
   }
 
   :command(parse_command(line))

@@ -53,3 +53,13 @@ test "WAIT takes a length of time that isn't negative, or forever" {
   expect parse_instruction(concat(["WAIT ", [u8(0xff)]])) fails BadCommand.bad_wait
   expect parse_instruction("WAIT1s") fails BadCommand.unknown_command
 }
+
+test "URGENT takes on or off, and nothing else" {
+  expect parse_instruction(" URGENT \ton ") == :urgent(true)
+  expect parse_instruction("URGENT off") == :urgent(false)
+  expect parse_instruction(
+    each("URGENT", "URGENT no", "URGENT ON", "URGENT off 1", "URGENT on off")
+  ) fails BadCommand.bad_urgent
+  expect parse_instruction(concat(["URGENT on", [u8(0xff)]])) fails BadCommand.bad_urgent
+  expect parse_instruction(each("URGENTon", "urgent on")) fails BadCommand.unknown_command
+}

@@ -109,12 +109,6 @@ test "when a request runs out, the others keep their places and their counts" wi
   })
 }
 
-// Sends READ, and leaves time for it to join the queue before any other.
-fn Script.read_and_pause(self) {
-  @say("READ")
-  _ = tasks.sleep(100ms)
-}
-
 test "a limit that runs out while the broker waits for the log gets no turn afterward"
     with scenarios {
   with_broker("", _ => {

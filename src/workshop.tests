@@ -187,6 +187,12 @@ fn new_sockets() -> (net.Conn, net.Conn) {
 
 pub fn Script.say(self, line: Str) { @commands.add("{line}\n") }
 
+// Sends READ, and leaves time for it to join the queue before any other.
+pub fn Script.read_and_pause(self) {
+  @say("READ")
+  _ = tasks.sleep(100ms)
+}
+
 // Closes both pipes, as being killed does.
 pub fn Script.hang_up(self) {
   Net.close(@commands)
