@@ -17,8 +17,10 @@ pub fn report(
     states[id] = "{use} {(now - turn_began_at).seconds()}"
   }
 
-  for id in broker.turns.scripts() {
-    states[id] = "waiting {(now - scripts[id].asked_at).seconds()}"
+  for each in broker.turns.waiting {
+    id = each.request.script
+    state = if each.request.is_urgent { "urgent" } else { "waiting" }
+    states[id] = "{state} {(now - scripts[id].asked_at).seconds()}"
   }
 
   for id in scripts.keys().sorted_by(each => Int(each)) {

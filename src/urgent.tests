@@ -139,3 +139,47 @@ test "an urgent request that comes while the broker waits for the log goes next"
     expect b.hear() == "READING 4.998 dcv auto #3" and scripts_logged() == "a c b"
   })
 }
+
+test "status shows urgent requests in their places, and the oldest of them goes first"
+    with scenarios {
+  with_broker("", _ => {
+    var operator = Script.operator(), a = Script.connect("a"), b = Script.connect("b")
+    var c = Script.connect("c"), d = Script.connect("d")
+    expect a.ask("MODE aca") == "OK" and a.ask("BEGIN") == "OK"
+    expect a.ask("READ") == "READING 0.087 aca auto #1" and b.ask("MODE aca") == "OK"
+    expect c.ask("MODE ohms") == "OK" and c.ask("URGENT on") == "OK"
+    expect d.ask("MODE aca") == "OK" and d.ask("URGENT on") == "OK"
+    b.read_and_pause()
+    c.read_and_pause()
+    d.read_and_pause()
+    expect operator.status() == [
+      "1 sequence 0 aca auto a",
+      "2 waiting 0 aca auto b",
+      "3 urgent 0 ohms auto c",
+      "4 urgent 0 aca auto d",
+    ]
+
+    Rig.plan("READ", :late(1s))
+    expect a.ask("END") == "OK" and operator.status()[0] == "3 reading 0 ohms auto c"
+    expect b.hear() == "READING 0.087 aca auto #4" and scripts_logged() == "a c d b"
+  })
+}
+
+test "WAIT limits an urgent request, and a new script of the same name isn't urgent"
+    with scenarios {
+  with_broker("", _ => {
+    var operator = Script.operator(), a = Script.connect("a"), b = Script.connect("b")
+    expect a.ask("BEGIN") == "OK" and b.ask("URGENT on") == "OK" and b.ask("WAIT 1s") == "OK"
+    start = Clock.monotonic()
+    expect b.ask("READ") == busy and is_just_after(start, 1s)
+    expect b.ask("WAIT forever") == "OK"
+    b.read_and_pause()
+    expect operator.status() == ["1 sequence 1 dcv auto a", "2 urgent 0 dcv auto b"]
+
+    b.hang_up()
+    newcomer = Script.connect("b")
+    newcomer.read_and_pause()
+    _ = tasks.sleep(1s)
+    expect operator.status() == ["1 sequence 2 dcv auto a", "3 waiting 1 dcv auto b"]
+  })
+}
