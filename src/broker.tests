@@ -127,6 +127,7 @@ data ModelScript {
   asked_at: Int? = none,
   times_overtaken: Int = 0,
   is_in_sequence: Bool = false,
+  is_urgent: Bool = false,
 }
 
 // Scripts that act at random, and a helper that's slow, loses commands and prints nonsense.
@@ -152,7 +153,7 @@ fn Chaos.script_acts(edit self, step: Int) {
   index = @rng.below(@scripts.size)
   var script = @scripts[index]
   if script.asked_at is not none { return }
-  match @rng.below(12) {
+  match @rng.below(13) {
     0 => {
       (script.mode, script.range) = (Mode.all[@rng.below(2)], :auto)
       expect @broker.ask(script.id, :command(:set_mode(script.mode))) == :ok
@@ -173,6 +174,10 @@ fn Chaos.script_acts(edit self, step: Int) {
       @broker.leave(script.id)
       script = @new_script()
     }
+    5 => {
+      script.is_urgent = @rng.below(2) == 0
+      expect @broker.ask(script.id, :urgent(script.is_urgent)) == :ok
+    }
     else => {
       expect @broker.ask(script.id, :command(:read)) is none
       script.asked_at = step
@@ -191,7 +196,7 @@ fn Chaos.answered(edit self, id: ScriptId) -> ModelScript {
     expect other.id == id or not other.is_in_sequence
     if not script.is_in_sequence and other.asked_at is some(earlier) and earlier < asked_at {
       other.times_overtaken += 1
-      expect other.times_overtaken <= @limit
+      expect other.times_overtaken <= @limit and not other.is_urgent
     }
   }
 
@@ -218,6 +223,18 @@ fn Chaos.helper_acts(edit self) {
   }
 }
 
+// The oldest urgent script that's waiting, if the meter is free and the limit lets it go first.
+fn Chaos.next_urgent(self) -> ScriptId? {
+  if not @broker.is_free() { return none }
+  waiting = @scripts.filter_map(each => (try each.asked_at, each)).sorted_by(each => each.0)
+  for (_, script) in waiting {
+    if script.is_urgent { return script.id }
+    if script.times_overtaken == @limit { break }
+  }
+
+  none
+}
+
 fn Chaos.take_step(edit self, step: Int) {
   match @rng.below(30) {
     0 => if @broker.lose_step(:timed_out) is some(outcome) { _ = @answered(outcome.request.script) }
@@ -225,10 +242,13 @@ fn Chaos.take_step(edit self, step: Int) {
     else => @helper_acts()
   }
 
+  urgent = @next_urgent()
   if @broker.start_turn() is some(id) {
     _ = @answered(id)
     for edit script in @scripts { script.is_in_sequence = script.id == id }
   }
+
+  expect urgent is none or urgent == (@broker.holder else @broker.meter.job?.script)
 
   if @broker.next_command(has_rested: @rng.below(4) == 0) is some(command) {
     @sent.push_back((command, step))

@@ -24,8 +24,9 @@ type Tester {
   rng: random.Rng,
   mode: Text = "dcv",
   range: Text = "auto",
-  // How long each request in the queue waited for its answer.
-  waits: List<Span> = [],
+  is_urgent: Bool = false,
+  // How long each request in the queue waited for its answer, and whether it was urgent.
+  waits: List<(Span, Bool)> = [],
   // The positions of its readings among all that the meter took.
   readings: List<Int> = [],
   // The positions of all that the meter took during its sequences.
@@ -40,11 +41,11 @@ fn Tester.work(edit self) {
     from = Clock.monotonic()
     if @rng.below(4) == 0 {
       expect @script.ask("BEGIN") == "OK"
-      @waits.push(Span { from, to: Clock.monotonic() })
+      @waits.push((Span { from, to: Clock.monotonic() }, @is_urgent))
       @run_sequence()
     } else {
       @read(in_sequence: false)
-      @waits.push(Span { from, to: Clock.monotonic() })
+      @waits.push((Span { from, to: Clock.monotonic() }, @is_urgent))
     }
   }
 }
@@ -58,6 +59,11 @@ fn Tester.change_settings(edit self) {
   if @rng.below(4) == 0 {
     @range = ["auto", "20"][@rng.below(2)]
     expect @script.ask("RANGE {@range}") == "OK"
+  }
+
+  if @rng.below(4) == 0 {
+    @is_urgent = not @is_urgent
+    expect @script.ask(if @is_urgent { "URGENT on" } else { "URGENT off" }) == "OK"
   }
 }
 
@@ -156,9 +162,10 @@ test "five scripts at once keep to every rule, through the whole broker" (seed: 
     expect testers.sum(tester => tester.errors) <= harmful
 
     waits = testers.flat_map(tester => tester.waits)
-    for wait in waits {
-      expect waits.count(other => other.from > wait.from + blur and other.to < wait.to - blur)
-        <= limit
+    for (wait, is_urgent) in waits {
+      expect waits.count(
+        ((other, _)) => other.from > wait.from + blur and other.to < wait.to - blur
+      ) <= if is_urgent { 0 } else { limit }
     }
 
     for tester in testers {
@@ -296,6 +303,7 @@ fn Hurrier.work(edit self) {
     _ = tasks.sleep(@rng.below(400) * 1ms)
     limit = [0s, 300ms, 1s, 1h][@rng.below(4)]
     expect @script.ask("WAIT {limit}") == "OK"
+    expect @script.ask("URGENT {["on", "off"][@rng.below(2)]}") == "OK"
     expect @script.ask("MODE {["dcv", "ohms"][@rng.below(2)]}") == "OK"
     is_sequence = @rng.below(2) == 0
     start = Clock.monotonic()

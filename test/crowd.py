@@ -34,6 +34,7 @@ def measure(number):
     for _ in range(ROUNDS):
         mode, scale = rng.choice(["dcv", "aca", "ohms"]), rng.choice(["auto", "2", "200"])
         assert script.ask(f"MODE {mode}") == "OK" and script.ask(f"RANGE {scale}") == "OK"
+        assert script.ask("URGENT on" if rng.random() < 0.2 else "URGENT off") == "OK"
         in_sequence = rng.random() < 0.3
         if in_sequence:
             assert script.ask("BEGIN") == "OK"
