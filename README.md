@@ -70,7 +70,7 @@ Each line gets one answer, in order. Any answer may be `ERROR` and a reason.
 
 A request that has been in the queue for its limit leaves it, and gets `ERROR the meter is busy`. If the meter is free just then, lingering ends and the next turn is first chosen as usual, so `WAIT 0s` means now or not at all. A limit gives no priority, and doesn't apply once the turn has come. A `BEGIN` that runs out counts as a sequence that was called off, so its script has to send `END`.
 
-A waiting script that has closed both its pipes, as a killed one has, leaves the queue within a second, and no reading is taken for it. One that has closed only NAME.in still gets its answers.
+A waiting script that has closed both its pipes, as a killed one has, leaves the queue within a second, and no reading is taken for it. One that's killed after its turn has come is still read for, just as a freed script's `READ` ends as usual. That reading is logged, and with a slow helper it may be taken seconds after the script has gone. A script that has closed only NAME.in still gets its answers.
 
 A helper for a real meter speaks the first four on its standard input and output. After a timeout or a nonsensical answer, the broker sends it `SYNC` with a new number, ignores all until that comes back, and sets the mode and range again. If it doesn't come back, the helper is stopped and started anew.
 

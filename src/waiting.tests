@@ -166,6 +166,18 @@ test "a script that's killed while the broker waits for the log gets no reading"
   })
 }
 
+test "a script that's killed after its turn has come is still read for" with scenarios {
+  with_broker("", _ => {
+    var a = Script.connect("a"), b = Script.connect("b")
+    expect a.ask("MODE ohms") == "OK"
+    if each(false, true) { expect a.ask("BEGIN") == "OK" }
+    Rig.plan(each("SYNC", "MODE", "READ"), :late(3s))
+    a.read_and_pause()
+    a.hang_up()
+    expect b.ask("READ") == "READING 4.998 dcv auto #2" and scripts_logged() == "a b"
+  })
+}
+
 test "a waiting script that only closes the pipe for its answers keeps its turn" with scenarios {
   with_broker("", _ => {
     var a = Script.connect("a"), b = Script.connect("b")
