@@ -424,6 +424,8 @@ fn Server.call_roll(edit self) {
 // kept free for a moment, or two scripts that differ would have it switch for every reading. That
 // ends early if a script's limit on waiting runs out.
 fn Server.linger_deadline(self) -> MonotonicTime? {
+  claim if @broker.turns.has_urgent() { result is none }
+
   if not @broker.is_free() { return none }
   if not @broker.turns.could_save_switch(try @broker.meter.settings()) { return none }
   min(@last_outcome_at + @options.linger, try @first_wait_deadline())

@@ -28,11 +28,21 @@ pub type Turns {
     @served_tickets.count(served => served > each.ticket) <= @max_overtakes
   }
 
+  // An urgent request is never overtaken at all.
+  claim every each in @waiting {
+    if each.request.is_urgent { each.times_overtaken == 0 }
+  }
+
   claim every each in @waiting {
     each.times_overtaken == @served_tickets.count(served => served > each.ticket)
   }
   claim every later in 0..@waiting.size {
     every earlier in 0..later { @waiting[earlier].ticket < @waiting[later].ticket }
+  }
+  claim every later in 0..@waiting.size {
+    every earlier in 0..later {
+      @waiting[earlier].times_overtaken >= @waiting[later].times_overtaken
+    }
   }
   claim every each in @waiting { each.ticket < @next_ticket }
   claim every served in @served_tickets { served < @next_ticket }
@@ -70,6 +80,10 @@ pub spec fn was_withdrawn(script: ScriptId, before: Turns, after: Turns) -> Bool
 
 pub fn Turns.has(self, script: ScriptId) -> Bool {
   @waiting.any(each => each.request.script == script)
+}
+
+pub spec fn Turns.has_urgent(self) -> Bool {
+  any each in @waiting { each.request.is_urgent }
 }
 
 // The scripts that are waiting, oldest first.
@@ -118,6 +132,12 @@ pub fn Turns.take_next(edit self, current: Settings?) -> Request? {
   // The oldest urgent request goes first if the limit lets it, whatever the settings.
   claim every at in 0..(old @waiting).size {
     if (old self).may_hurry(at) { result == (old @waiting)[at].request }
+  }
+
+  // An ordinary request only goes before an urgent one if it's the oldest, and has reached the
+  // limit.
+  claim if (old self).has_urgent() and result is some(request) and not request.is_urgent {
+    (old @waiting)[0].request == request and (old @waiting)[0].times_overtaken == @max_overtakes
   }
 
   // Only for an urgent request is the meter switched while one that needs no switch may go.
