@@ -25,7 +25,7 @@ Stop the broker with `kill $!`. It exits with 1 if it can't start, and with 2 fo
 
 | Option of `serve` | Default | What it sets |
 |-|-|-|
-| `--max-overtakes` | 3 | How many later requests may go before a waiting one. With 0, it's first come, first served |
+| `--max-overtakes` | 3 | How many later requests, urgent or not, may go before a waiting one. With 0, it's first come, first served |
 | `--timeout` | 5s | How long the helper has for each answer |
 | `--max-idle` | 10m | How long a script may be silent in a sequence, before that's called off |
 | `--linger` | 20ms | How long after a reading to wait for a request that would save a switch |
@@ -34,6 +34,20 @@ Stop the broker with `kill $!`. It exits with 1 if it can't start, and with 2 fo
 The broker can't see the meter's knob, or that it was switched off and on. So if `--trust` or longer has passed since the last reading when a `READ`'s turn comes, the helper has to confirm the script's mode and range again, even in a sequence. **A change that's made while the meter is kept busy goes unnoticed.** That's between readings that are closer together than `--trust`, and while a `READ`'s own settings and reading are under way.
 
 `benchmeter simulate --help` shows how to make the simulated meter slow or late.
+
+## Letting an urgent test go first
+A script that's in a hurry sends `URGENT on`. That holds for its later `READ`s and `BEGIN`s, until it sends `URGENT off`.
+
+    printf 'URGENT on\nMODE ohms\nBEGIN\nREAD\nREAD\nEND\n' | benchmeter connect --pipes bench pump
+
+An urgent script can count on this:
+- When the meter comes free, the oldest urgent request goes next, whatever switching that takes, unless `--max-overtakes` forbids it.
+- No request that joins the queue later goes before it.
+- The broker doesn't linger while it waits.
+
+It can't count on a time. It still waits for the reading or the whole sequence that's under way, and for older urgent requests. `WAIT` limits it as it does any other, and `free` can call off a sequence that's in its way.
+
+**`--max-overtakes` holds for urgent requests too,** so that routine tests can't be starved. An ordinary request that has been overtaken that often, for urgency or to save a switch, goes before all later ones. So with the default of 3, a script's fourth urgent `READ` in a row waits for all that were waiting before its first, and with 0, urgency gains nothing. A sequence counts as one request, so put an urgent test's readings between `BEGIN` and `END`.
 
 ## Seeing who has the meter, and freeing it
 `benchmeter status --pipes bench` prints a line for each connected script, all as of one moment. The one with the meter comes first, then those waiting, oldest first, then the rest by number.
@@ -47,7 +61,7 @@ A line has the script's connection number, its state, whole seconds, its own mod
 | State | Meaning | Seconds since |
 |-|-|-|
 | `sequence`, `reading` | It has the meter, for a sequence or for one `READ` | Its turn came |
-| `waiting` | Its request is in the queue | That joined the queue |
+| `waiting`, `urgent` | Its request is in the queue, as an ordinary one or an urgent one | That joined the queue |
 | `called-off` | Its sequence was called off, and it has yet to send `END` | `-` |
 | `idle` | None of those | `-` |
 
@@ -67,6 +81,7 @@ Each line gets one answer, in order. Any answer may be `ERROR` and a reason.
 | `BEGIN` | `OK`, when the script has the meter | Starts a sequence that no other script can break |
 | `END` | `OK`, if the sequence was unbroken | Ends it |
 | `WAIT 30s`, with a length of time as in the options, or `WAIT forever` | `OK` | Limits how long each later `READ` or `BEGIN` stays in the queue. A script starts with forever |
+| `URGENT on` or `URGENT off` | `OK` | Says whether each later `READ` or `BEGIN` is urgent. A script starts with off |
 
 A request that has been in the queue for its limit leaves it, and gets `ERROR the meter is busy`. If the meter is free just then, lingering ends and the next turn is first chosen as usual, so `WAIT 0s` means now or not at all. A limit gives no priority, and doesn't apply once the turn has come. A `BEGIN` that runs out counts as a sequence that was called off, so its script has to send `END`.
 
@@ -91,10 +106,12 @@ A reading that can't be logged is withheld, and its script gets an error. What t
 - **A late or repeated reading never answers another question.** A reading that the broker accepts answers the request's own `READ`, and the meter really had the mode and range that the script chose. One that comes while it's awaited is accepted. This holds however late the helper is, and whatever commands it loses or refuses. A repeat changes nothing in the broker, so it causes no error. This assumes a helper as described above, and that nothing else changes the meter's settings while it's kept busy (src/meter_proof.stet).
 - **Whatever is done to the settings during a rest of `--trust` is undone before the next reading,** in a sequence or not. Only a reading that the broker accepts ends a rest. That it's timed from when that reading came, and that a busy meter is sent no needless setting, are only tested (src/meter_proof.stet, src/server.stet).
 - **A helper that has ended isn't relied on.** Any new one is sent `SYNC` first, and both settings before a `READ`. It's sent only the commands that the broker chose, and none twice (src/server.stet).
-- **Each request carries its own script's settings,** which no other script can change (src/broker.stet).
+- **Each request carries its own script's settings,** which no other script can change. That goes for an urgent request and the one after it, as for any other (src/broker.stet).
+- **Only a script's own `URGENT` changes whether its requests are urgent.** A new script's aren't. `URGENT` gets `OK` without a turn, changes no mode, range or `WAIT`, and gives the meter nothing to do (src/broker.stet).
 - **A reading goes only to the connection of the script that asked,** and no script is given a reading but one that the broker accepted (src/server.stet).
 - **A reading is logged before it's handed on,** as one line of JSON that's added to the broker's log file. That line has the reading, the script and the request's settings. The logbook only turns a reading into an error if logging it fails. Once a write has failed, for any reason but another program's lock, it adds no line until a repair has succeeded. That the repair makes the log safe is only tested (src/logbook.stet, src/server.stet).
-- **No request in the queue is overtaken more often than the limit allows.** One that leaves the queue without its turn overtakes nobody, and the others keep their places and their counts. A request that needs no switch goes first, if the limit lets it. A whole sequence counts as one request, and the count starts when the broker reads the request. That it reads them in the order they came is only tested (src/turns.stet, src/broker.stet).
+- **No request in the queue is overtaken more often than the limit allows,** even by urgent ones. One that leaves the queue without its turn overtakes nobody, and the others keep their places and their counts. With nothing urgent in the queue, a request that needs no switch goes first, if the limit lets it. A whole sequence counts as one request, and the count starts when the broker reads the request. That it reads them in the order they came is only tested (src/turns.stet, src/broker.stet).
+- **The oldest urgent request goes first, if the limit lets it,** and no urgent request is ever overtaken. An ordinary one only goes before it if that's the oldest in the queue, and has reached the limit. The broker sets no time to linger while an urgent request waits. That the turn then begins at once is only tested (src/turns.stet, src/server.stet).
 - **During a sequence, the helper is only sent that script's commands.** A sequence lasts until its script sends `END` or leaves, or it's called off. `END` only gets `OK` if the script still has the meter. Once it's called off, `READ`, `BEGIN` and that `END` get only errors (src/broker.stet).
 - **A request that's told the meter is busy never reaches the meter.** By then it's neither in the queue nor at the meter. Nobody is turned away before its limit has passed, and only a script's own `WAIT` changes its limit. That the limit is counted from the right moment, and that a request does leave when it runs out, are only tested (src/broker.stet, src/server.stet).
 - **A script whose sequence was freed, or whose `BEGIN` ran out, begins no reading until it has sent `END`,** which gets an error. It can only finish the reading that it had begun. `free` succeeds just if that script has a sequence under way, calls off no other, and otherwise changes nothing (src/broker.stet, src/server.stet).
@@ -106,11 +123,11 @@ A reading that can't be logged is withheld, and its script gets an error. What t
 - Splitting and parsing lines, and the wording of commands and answers. That each of the helper's lines is heard once and in order, and that a script's lines come from its own pipe.
 - Pairing NAME.in with NAME.out, telling that a script has left, taking it out of the queue in time, and writing the rest of an answer that didn't fit in its pipe.
 - That a folder has only one broker.
-- That a change of range goes before a change of mode, and that the oldest request wins a tie.
+- That a change of range goes before a change of mode, and that the oldest ordinary request wins a tie.
 - That a logged line's time is right, and that it outlasts a crash or a power cut, even after disk errors. That the log recovers once the disk works, and that a repair removes no other line.
 - Stopping the helper, signals, the options, `connect`, and how `status` and `free` reach the broker.
 
-src/server.tests, src/waiting.tests, src/operator.tests, src/crowd.tests and src/lobby.tests run the whole broker in simulated time, with a helper that's late, repeats itself, babbles, freezes or dies, a meter whose knob is turned, and a disk that fails. The scripts in test/ use real pipes and processes, and one runs a hundred scripts at once.
+src/server.tests, src/waiting.tests, src/urgent.tests, src/operator.tests, src/crowd.tests and src/lobby.tests run the whole broker in simulated time, with a helper that's late, repeats itself, babbles, freezes or dies, a meter whose knob is turned, and a disk that fails. The scripts in test/ use real pipes and processes, and one runs a hundred scripts at once.
 
 ## What's checked at run time
 That a script's line is only taken when it has no request open, that only a waiting request is taken out of the queue, and that a script is only answered when it's owed an answer, are checked on every call. If one failed, the broker would stop.
