@@ -103,23 +103,28 @@ A reading that can't be logged is withheld, and its script gets an error. What t
 **Only the broker that saw a write fail knows of the damage.** If it's killed before it has repaired the log, or it stops or fails to start while the disk is still failing, a power cut can lose the first 4 KB that the next broker adds. The same goes for what another program adds before the repair. So if a broker ends after a disk error, move its log away before you start the next.
 
 ## What's proved
+Several of these rules share two gaps:
+- For a script's lines, what's proved is how the broker decides on each. That it acts on just the lines that the script sent, and sends back the `OK` or error that it decided on, is only tested.
+- That each length of time is counted from the right moment is only tested. That goes for `--trust`, `--timeout`, `--max-idle` and `WAIT`.
+
+The rules are:
 - **A late or repeated reading never answers another question.** A reading that the broker accepts answers the request's own `READ`, and the meter really had the mode and range that the script chose. One that comes while it's awaited is accepted. This holds however late the helper is, and whatever commands it loses or refuses. A repeat changes nothing in the broker, so it causes no error. This assumes a helper as described above, and that nothing else changes the meter's settings while it's kept busy (src/meter_proof.stet).
-- **Whatever is done to the settings during a rest of `--trust` is undone before the next reading,** in a sequence or not. Only a reading that the broker accepts ends a rest. That it's timed from when that reading came, and that a busy meter is sent no needless setting, are only tested (src/meter_proof.stet, src/server.stet).
-- **A helper that has ended isn't relied on.** Any new one is sent `SYNC` first, and both settings before a `READ`. It's sent only the commands that the broker chose, and none twice (src/server.stet).
+- **Whatever is done to the settings during a rest of `--trust` is undone before the next reading,** in a sequence or not. Only a reading that the broker accepts ends a rest. That a busy meter is sent no needless setting is only tested (src/meter_proof.stet, src/server.stet).
+- **A helper that has ended isn't relied on.** Any new helper is sent `SYNC` first, and both settings before a `READ`. It's sent only the commands that the broker chose, and none twice (src/server.stet).
 - **Each request carries its own script's settings,** which no other script can change. That goes for an urgent request and the one after it, as for any other (src/broker.stet).
-- **Only a script's own `URGENT` changes whether its requests are urgent.** A new script's aren't. `URGENT` gets `OK` without a turn, changes no mode, range or `WAIT`, and gives the meter nothing to do (src/broker.stet).
+- **Only a script's own `URGENT` changes whether its requests are urgent.** A script starts with it off. `URGENT` gets `OK` without a turn, changes no mode, range or `WAIT`, and gives the meter nothing to do (src/broker.stet).
 - **A reading goes only to the connection of the script that asked,** and no script is given a reading but one that the broker accepted (src/server.stet).
-- **A reading is logged before it's handed on,** as one line of JSON that's added to the broker's log file. That line has the reading, the script and the request's settings. The logbook only turns a reading into an error if logging it fails. Once a write has failed, for any reason but another program's lock, it adds no line until a repair has succeeded. That the repair makes the log safe is only tested (src/logbook.stet, src/server.stet).
-- **No request in the queue is overtaken more often than the limit allows,** even by urgent ones. One that leaves the queue without its turn overtakes nobody, and the others keep their places and their counts. With nothing urgent in the queue, a request that needs no switch goes first, if the limit lets it. A whole sequence counts as one request, and the count starts when the broker reads the request. That it reads them in the order they came is only tested (src/turns.stet, src/broker.stet).
-- **The oldest urgent request goes first, if the limit lets it,** and no urgent request is ever overtaken. An ordinary one only goes before it if that's the oldest in the queue, and has reached the limit. The broker sets no time to linger while an urgent request waits. That the turn then begins at once is only tested (src/turns.stet, src/server.stet).
+- **A reading is logged before it's handed on,** as one line of JSON that's added to the broker's log file. That line has the reading, the script and the request's settings. Logging only withholds a reading if its line can't be added. Once a write has failed, for any reason but another program's lock, it adds no line until a repair has succeeded. That the repair makes the log safe is only tested (src/logbook.stet, src/server.stet).
+- **No request in the queue is overtaken more often than `--max-overtakes` allows,** even by urgent ones. One that leaves the queue without its turn overtakes nobody, and the others keep their places and their counts. With nothing urgent in the queue, a request that needs no switch goes first, if the limit lets it. A whole sequence counts as one request, and the count starts when the broker reads the request. That it reads them in the order they came is only tested (src/turns.stet, src/broker.stet).
+- **The oldest urgent request goes first, if `--max-overtakes` lets it,** and no request that joins the queue later goes before it. The only ordinary requests that go before it are older ones that may not be overtaken again, but there can be any number of those. The broker doesn't choose to linger while an urgent request waits. That its turn then begins at once is only tested (src/turns.stet, src/server.stet).
 - **During a sequence, the helper is only sent that script's commands.** A sequence lasts until its script sends `END` or leaves, or it's called off. `END` only gets `OK` if the script still has the meter. Once it's called off, `READ`, `BEGIN` and that `END` get only errors (src/broker.stet).
-- **A request that's told the meter is busy never reaches the meter.** By then it's neither in the queue nor at the meter. Nobody is turned away before its limit has passed, and only a script's own `WAIT` changes its limit. That the limit is counted from the right moment, and that a request does leave when it runs out, are only tested (src/broker.stet, src/server.stet).
-- **A script whose sequence was freed, or whose `BEGIN` ran out, begins no reading until it has sent `END`,** which gets an error. It can only finish the reading that it had begun. `free` succeeds just if that script has a sequence under way, calls off no other, and otherwise changes nothing (src/broker.stet, src/server.stet).
-- **Answering `status` changes nothing** in the queue, the meter, the scripts' connections or the times that limits are counted from. That its coming and going moves no limit either, and what it prints, are only tested (src/server.stet).
-- **Chatter puts off no time limit.** Only a new command starts the helper's time again, and no line from another script starts a sequence's idle time again. When the broker checks a limit that has run out, it acts on it. That each limit is counted from the right moment is only tested (src/server.stet).
+- **A request that's told the meter is busy never reaches the meter.** By then it's neither in the queue nor at the meter. No request is turned away before its script's limit on waiting has passed, and only that script's own `WAIT` changes the limit. That a script starts with no limit, and that a request does leave when its limit runs out, are only tested (src/broker.stet, src/server.stet).
+- **A script whose sequence was freed, or whose `BEGIN` ran out, begins no reading until it has sent `END`,** which gets an error. It can only finish the reading that it had begun. If `free` succeeds, that script's sequence is called off, and no other. If it's refused, nothing changes. That it succeeds just when the script has a sequence under way is only tested (src/broker.stet, src/server.stet).
+- **Answering `status` changes nothing** in the queue, the meter, the scripts' connections or the times that limits are counted from. That connecting to the broker for it moves no time limit either, and what it prints, are only tested (src/server.stet).
+- **Other talk can't put off `--timeout` or `--max-idle`.** Only a new command to the helper restarts its timeout, and no line from another script restarts a sequence's idle time. When the broker checks either limit and it has run out, the broker acts on it (src/server.stet).
 
 ## What's only tested
-- That the broker wakes in time to check those limits, that every line gets its answer, and that lingering ends, early if a `WAIT` runs out.
+- That the broker wakes in time to check its time limits, that every line gets its answer, and that lingering ends, early if a `WAIT` runs out.
 - Splitting and parsing lines, and the wording of commands and answers. That each of the helper's lines is heard once and in order, and that a script's lines come from its own pipe.
 - Pairing NAME.in with NAME.out, telling that a script has left, taking it out of the queue in time, and writing the rest of an answer that didn't fit in its pipe.
 - That a folder has only one broker.
