@@ -1,7 +1,7 @@
 # Notes
 
 ## Open questions
-- **Should an urgent request be let past `--max-overtakes`?** The ticket prefers it to older ordinary requests and doesn't mention the limit, but SPEC.md says that no request is overtaken more than the allowed number of times. So the limit wins: an urgent request waits for any older one that has reached it, and with `--max-overtakes 0` it gains nothing.
+None.
 
 ## Rules that must always hold
 1. A reading goes only to the script that asked for it.
