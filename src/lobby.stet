@@ -52,6 +52,13 @@ pub fn Lobby.open(folder: Path) -> Lobby {
   Lobby { folder, _lock: lock, locked, watch: file_watch.watch_tree(folder, []) }
 }
 
+// A look among the calls so far found that the folder's name leads to the one that's locked. The
+// only excuse is that no file could be opened to look, and then the log can't be opened either.
+pub spec fn Lobby.was_seen_in_place(self) -> Bool {
+  (any io.stat(path) returned some(found) { path == @folder and found.is_same_file(@locked) })
+    or any io.stat(path) failed problem { path == @folder and problem.reason is :too_many }
+}
+
 // Waits until there may be a new pipe, or the task is canceled.
 pub fn Lobby.wait(edit self) {
   while @watch.next() is some(changes) {

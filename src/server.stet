@@ -179,6 +179,11 @@ fn Server.hear_helper(edit self) {
     outcome.result is :fault(_) or last Broker.hear returned outcome
   }
 
+  // A reading is only delivered if the broker still had its folder after the reading had come.
+  claim before Server.deliver(server, outcome) {
+    outcome.result is :fault(_) or after Helper.news returned _ { server.lobby.was_seen_in_place() }
+  }
+
   // An answer is only still awaited if there was time left for it.
   claim if @broker.meter.asked is not none {
     last Clock.monotonic returned now and now < @last_command_at + @options.timeout
@@ -442,6 +447,12 @@ fn Server.use_meter(edit self) {
   claim before Helper.send(_, command) {
     last Broker.next_command returned command
       and Helper.send.calls.size + 1 == Broker.next_command.calls.size
+  }
+
+  // Each command follows a fresh look that found the folder in place.
+  claim before Helper.send(_, _) {
+    (old @lobby).was_seen_in_place()
+      and after Broker.start_turn returned _ { (old @lobby).was_seen_in_place() }
   }
 
   // The broker is told that the meter has rested just when the limit has passed since its reading.
