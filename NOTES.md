@@ -18,6 +18,7 @@ None.
 12. Looking changes nothing: `status` alters no script's turn, answers or time limits.
 13. Only a script's own `URGENT` changes whether its requests are urgent.
 14. An urgent reading is taken under its own script's settings, and so is the next ordinary one.
+15. A broker that has lost its folder logs no later reading, and gives none to a script.
 
 ## Other rules
 - A request joins the queue when the broker reads it, which is once its script's earlier lines have been answered. Those that come while the broker waits for the log or stops a helper are queued in the order that their scripts began to write. Those that come at the same instant are queued in no promised order.
@@ -45,6 +46,6 @@ None.
 - A helper's line makes no sense if it isn't UTF-8, or has a tab or another control character inside it.
 - There's no limit on the number of scripts. Each takes two open files, and if they use up the system's hard limit, readings can't be logged and are withheld until some leave.
 - A line may have 4,096 bytes with its ending, and a longer one gets an error. A last line with no ending is ignored in a pipe, but `connect` supplies the ending.
-- The broker makes a missing folder private to its user. Pipes that nobody opens, and other files there, are left alone. Only one broker may use a folder, and it exits with 1 if that's removed, moved or replaced.
+- The broker makes a missing folder private to its user. Pipes that nobody opens, and other files there, are left alone. Only one broker may use a folder, and it exits with 1 if that's removed, moved or replaced, or it may no longer look at it. A reading that it had already accepted is still logged and handed on. If the folder is moved away and back while the broker is suspended or held up, it may accept one more before it exits.
 - When the broker stops, so does the helper, which has a second between SIGTERM and SIGKILL. The scripts see their pipes end, and their settings aren't kept.
 - `connect` adds its process id to the script's name. It exits with 1 if no broker takes it within 10 seconds, or if the broker goes before the script is done.

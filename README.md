@@ -23,6 +23,8 @@ readings.jsonl now has a line for each reading, such as:
 
 Stop the broker with `kill $!`. It exits with 1 if it can't start, and with 2 for a wrong option.
 
+If its folder is removed, moved or replaced, the broker logs and hands on no later reading, sends its helper nothing more, and exits with 1. But a command that's already under way can still reach the meter, and change it under a new broker. **So stop the old broker before you start afresh.**
+
 | Option of `serve` | Default | What it sets |
 |-|-|-|
 | `--max-overtakes` | 3 | How many later requests, urgent or not, may go before a waiting one. With 0, it's first come, first served |
@@ -115,6 +117,7 @@ The rules are:
 - **Only a script's own `URGENT` changes whether its requests are urgent.** A script starts with it off. `URGENT` gets `OK` without a turn, changes no mode, range or `WAIT`, and gives the meter nothing to do (src/broker.stet).
 - **A reading goes only to the connection of the script that asked,** and no script is given a reading but one that the broker accepted (src/server.stet).
 - **A reading is logged before it's handed on,** as one line of JSON that's added to the broker's log file. That line has the reading, the script and the request's settings. Logging only withholds a reading if its line can't be added. Once a write has failed, for any reason but another program's lock, it adds no line until a repair has succeeded. That the repair makes the log safe is only tested (src/logbook.stet, src/server.stet).
+- **A broker that has lost its folder logs and hands on no later reading.** It looks for the folder after each reading has come, and before each command to the helper, and only goes on if it's in place, or if too many files are open to look. That it then exits with 1 is only tested (src/lobby.stet, src/server.stet).
 - **No request in the queue is overtaken more often than `--max-overtakes` allows,** even by urgent ones. One that leaves the queue without its turn overtakes nobody, and the others keep their places and their counts. With nothing urgent in the queue, a request that needs no switch goes first, if the limit lets it. A whole sequence counts as one request, and the count starts when the broker reads the request. That it reads them in the order they came is only tested (src/turns.stet, src/broker.stet).
 - **The oldest urgent request goes first, if `--max-overtakes` lets it,** and no request that joins the queue later goes before it. The only ordinary requests that go before it are older ones that may not be overtaken again, but there can be any number of those. The broker doesn't choose to linger while an urgent request waits. That its turn then begins at once is only tested (src/turns.stet, src/server.stet).
 - **During a sequence, the helper is only sent that script's commands.** A sequence lasts until its script sends `END` or leaves, or it's called off. `END` only gets `OK` if the script still has the meter. Once it's called off, `READ`, `BEGIN` and that `END` get only errors (src/broker.stet).

@@ -7,7 +7,7 @@ import ./turns { ScriptId }
 pub data Bell { script: ScriptId, pipe: net.ConnId }
 
 // Does the work, and meanwhile adds each script to `callers` once there's something in its pipe.
-pub fn listen_during(bells: [Bell], edit callers: Set<ScriptId>, work: fn()) {
+pub fn listen_during<E>(bells: [Bell], edit callers: Set<ScriptId>, work: fn() fails E) {
   tasks.cancel_when_with(edit callers, work, heard => listen(bells, edit heard))
 }
 

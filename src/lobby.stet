@@ -59,6 +59,16 @@ pub spec fn Lobby.was_seen_in_place(self) -> Bool {
     or any io.stat(path) failed problem { path == @folder and problem.reason is :too_many }
 }
 
+// Fails unless the folder's name still leads to the one that's locked, since another broker could
+// otherwise start there. The watch says so late, or not at all.
+pub fn Lobby.check_in_place(self) {
+  claim if succeeds { @was_seen_in_place() }
+
+  found = io.stat(@folder) catch io.Error { reason: :too_many, .. } { return }
+  if found is some(folder) and folder.is_same_file(@locked) { return }
+  fail io.error(@folder, :missing)
+}
+
 // Waits until there may be a new pipe, or the task is canceled.
 pub fn Lobby.wait(edit self) {
   while @watch.next() is some(changes) {
@@ -70,19 +80,18 @@ pub fn Lobby.wait(edit self) {
   }
 }
 
-// Returns the visitors that have arrived, if it's time to look. Fails if the folder's name no
-// longer leads to the one that's locked, since another broker could then start there.
+// Returns the visitors that have arrived, if it's time to look. Fails if the folder is lost.
 pub fn Lobby.arrivals(edit self) -> List<(Visitor, Connection)> {
   if Clock.monotonic() < @next_look { return [] }
+  @check_in_place()
   var arrived = List<(Visitor, Connection)>(), problems = Set<Text>()
 
   // A failure, such as a lack of file descriptors, mustn't stop the scripts that are under way.
-  listing = @list_names() catch e {
+  names = io.list_names(@folder) catch e {
     problems.add("{e}")
-    some(List<Text>())
+    List<Text>()
   }
 
-  names = listing else fail io.error(@folder, :missing)
   for file_name in names {
     visitor = Visitor.all.first_where(each => file_name.ends_with(each.input_ending)) else continue
     admitted = @admit(visitor, file_name.trim_suffix(visitor.input_ending)) catch e {
@@ -101,11 +110,6 @@ pub fn Lobby.arrivals(edit self) -> List<(Visitor, Connection)> {
   @next_look = Clock.monotonic() + @pause
   @pause = min(@pause * 2, longest_pause)
   arrived
-}
-
-// Returns none if the folder is gone, or another is in its place. The watch doesn't always say so.
-fn Lobby.list_names(self) -> List<Text>? {
-  if (try io.stat(@folder)).is_same_file(@locked) { io.list_names(@folder) } else { none }
 }
 
 // Opening NAME.in lets the script go on to open NAME.out, which a later look then finds. Nothing is

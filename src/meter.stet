@@ -46,6 +46,8 @@ pub fn Meter.new() -> Meter { Meter {} }
 
 pub fn Meter.settings(self) -> Settings? { Settings { mode: try @mode, range: try @range } }
 
+pub fn Meter.needs_command(self) -> Bool { @job is not none and @asked is none }
+
 pub fn Meter.start(edit self, request: Request) {
   require @job is none
 

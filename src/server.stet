@@ -171,7 +171,7 @@ fn Server.admit_visitors(edit self) {
 }
 
 fn Server.hear_helper(edit self) {
-  claim if (old self).knows_helper() { @knows_helper() }
+  claim if succeeds and (old self).knows_helper() { @knows_helper() }
 
   // The broker only hears what the helper said, and only a reading that it accepted is delivered.
   claim before Broker.hear(_, answer) { last Helper.news returned news and news.has(:said(answer)) }
@@ -185,11 +185,13 @@ fn Server.hear_helper(edit self) {
   }
 
   // An answer is only still awaited if there was time left for it.
-  claim if @broker.meter.asked is not none {
+  claim if succeeds and @broker.meter.asked is not none {
     last Clock.monotonic returned now and now < @last_command_at + @options.timeout
   }
 
+  // Once the folder is lost, another broker may have switched the meter.
   all_news = @helper.news()
+  if not all_news.is_empty() { @lobby.check_in_place() }
   for at, news in all_news {
     invariant if (old self).knows_helper() and at == all_news.size { @knows_helper() }
 
@@ -475,6 +477,8 @@ fn Server.use_meter(edit self) {
     if @broker.is_free() { @turn_began_at = Clock.monotonic() }
     if @broker.start_turn() is some(holder) { @answer(holder, :ok) }
     @end_long_waits()
+    if not @broker.meter.needs_command() { return }
+    @lobby.check_in_place()
     has_rested = Clock.monotonic() >= @last_reading_at + @options.trust
     command = @broker.next_command(has_rested) else return
     @helper.send(command) catch e {
