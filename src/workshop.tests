@@ -8,7 +8,7 @@ import net
 import sockets
 import streams
 import tasks
-import server/scenarios { HostProcess, becomes_true, start_command }
+import server/scenarios { HostProcess, becomes_true, main_host, start_command }
 import ./logbook { Entry }
 import ./main
 import ./protocol { Answer, Settings }
@@ -24,6 +24,8 @@ pub type Trouble =
   | babbles(Text)  // It prints this line ten times a second, and never answers again.
   | repeats(times: Int, gap: Duration)  // It answers, and then prints that again.
   | prints(List<Text>)  // It prints these lines, 50 ms apart, before it reads its next command.
+  // As it answers, the broker is suspended for `pause`, and someone then turns the knob.
+  | goes_unheard(late_by: Duration, pause: Duration, knob: Settings)
 
 // What the test and the helper's processes know of each other.
 pub shared port Rig = RigState {
@@ -112,6 +114,14 @@ fn answer_commands() {
       some(:repeats(times, gap)) => for _ in 0..times {
         io.write_stdout(answer.line())
         _ = tasks.sleep(gap)
+      }
+      some(:goes_unheard(late_by, pause, knob)) => {
+        _ = tasks.sleep(late_by)
+
+        // Unlike `io.write_stdout`, this gives the broker no chance to run.
+        Stdout.write(answer.line())
+        Rig.turn_knob(knob)
+        return main_host().pause(pause)
       }
       some(:prints(lines)) => {
         for at, text in lines {
