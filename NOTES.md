@@ -10,7 +10,7 @@ None.
 4. Nobody else's command reaches the meter in the middle of a script's sequence.
 5. After a timeout, the helper is resynchronized before it's used again, so a late reading never answers another question.
 6. A reading is in the log, with its settings, before its script sees it.
-7. After the meter has rested for `--trust`, no reading is taken until its script's mode and range have been confirmed again.
+7. After the meter has rested for `--trust`, no reading is taken until its script's mode and range have been confirmed again, even if the broker was suspended meanwhile.
 8. A reading answers only the `READ` that it was taken for, even if the helper prints it twice.
 9. A reading that a script has seen is in the log, even after disk errors and a power cut. README.md gives the limit.
 10. A request that's told the meter is busy never reaches the meter.
@@ -25,7 +25,9 @@ None.
 - Of the requests that may go next, the oldest urgent one goes first. If none is urgent, one that needs no switch goes first, then one that needs only a new range, and the oldest wins a tie.
 - `URGENT` is also accepted during a sequence, and after one has been called off. It then matters from the script's next request that has to queue.
 - `MODE` and `RANGE` are answered at once, and only reach the meter at the script's next `READ`. If the helper refuses one then, that `READ` gets the error.
-- The meter's rest is counted from when its last reading came, so it includes any wait for the log, and for the helper to answer `SYNC`. The time that a `READ`'s own settings take doesn't count, so a slow change of range isn't a rest.
+- The meter's rest is counted from when its last reading came, so it includes any wait for the log, and for the helper to answer `SYNC`. The time that a `READ`'s own settings take doesn't count, so a slow change of range isn't a rest. Time that the computer spends asleep does.
+- An answer is dated from the last time that the broker saw it hadn't come. It looks 50 times in each `--trust`, or every 5 ms if that's less often, so a rest can count as one such interval longer than it was.
+- If the broker is suspended between a `READ`'s own settings, both are sent again. That takes a pause of `--trust`, and of at least 250 ms, or a `READ` with `--trust 0s` would never get past its settings.
 - Turns are chosen by the settings last confirmed, even after a rest.
 - A `READ` that fails is never repeated by the broker, and doesn't end its sequence.
 - A request gets two tries at resynchronizing or starting the helper, and then an error. The `SYNC` between two readings counts as one. The next request tries again.

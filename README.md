@@ -35,6 +35,8 @@ If its folder is removed, moved or replaced, the broker logs and hands on no lat
 
 The broker can't see the meter's knob, or that it was switched off and on. So if `--trust` or longer has passed since the last reading when a `READ`'s turn comes, the helper has to confirm the script's mode and range again, even in a sequence. **A change that's made while the meter is kept busy goes unnoticed.** That's between readings that are closer together than `--trust`, and while a `READ`'s own settings and reading are under way.
 
+The meter also rests while the broker is suspended, or the computer is asleep. If the broker can't tell when an answer came, it counts the rest from the earliest moment that it could have. It can only miss a suspension that begins in the instant between choosing a command and writing it.
+
 `benchmeter simulate --help` shows how to make the simulated meter slow or late.
 
 ## Letting an urgent test go first
@@ -111,7 +113,7 @@ Several of these rules share two gaps:
 
 The rules are:
 - **A late or repeated reading never answers another question.** A reading that the broker accepts answers the request's own `READ`, and the meter really had the mode and range that the script chose. One that comes while it's awaited is accepted. This holds however late the helper is, and whatever commands it loses or refuses. A repeat changes nothing in the broker, so it causes no error. This assumes a helper as described above, and that nothing else changes the meter's settings while it's kept busy (src/meter_proof.stet).
-- **Whatever is done to the settings during a rest of `--trust` is undone before the next reading,** in a sequence or not. Only a reading that the broker accepts ends a rest. That a busy meter is sent no needless setting is only tested (src/meter_proof.stet, src/server.stet).
+- **Whatever is done to the settings during a rest of `--trust` is undone before the next reading,** in a sequence or not. So is what's done while the broker stalls between a `READ`'s own commands, though noticing such a stall is only tested. Only a reading that the broker accepts ends a rest. That a busy meter is sent no needless setting is only tested (src/meter_proof.stet, src/server.stet).
 - **A helper that has ended isn't relied on.** Any new helper is sent `SYNC` first, and both settings before a `READ`. It's sent only the commands that the broker chose, and none twice (src/server.stet).
 - **Each request carries its own script's settings,** which no other script can change. That goes for an urgent request and the one after it, as for any other (src/broker.stet).
 - **Only a script's own `URGENT` changes whether its requests are urgent.** A script starts with it off. `URGENT` gets `OK` without a turn, changes no mode, range or `WAIT`, and gives the meter nothing to do (src/broker.stet).

@@ -300,11 +300,11 @@ pub fn Broker.start_turn(edit self) -> ScriptId? {
 }
 
 // Returns the command to send to the helper now, if there is one.
-pub fn Broker.next_command(edit self, has_rested: Bool) -> Command? {
+pub fn Broker.next_command(edit self, has_rested: Bool, has_stalled: Bool = false) -> Command? {
   claim identical(self, Broker { ..old self, meter: @meter }) and @meter.job == old @meter.job
   claim if result is not none and @holder is some(holder) { @meter.job?.script == holder }
 
-  @meter.next_command(has_rested)
+  @meter.next_command(has_rested, has_stalled)
 }
 
 // Takes a line from the helper, which is none if it made no sense.

@@ -53,6 +53,9 @@ pub fn Helper.send(edit self, command: Command) {
 // The pipe to wait on for more news.
 pub fn Helper.output(self) -> net.ConnId? { @running?.output }
 
+// Whether there's no news at this moment.
+pub fn Helper.is_silent(self) -> Bool { @output() is some(pipe) and Net.peek(pipe) is :quiet }
+
 // Returns what the helper has done since the last call, without waiting for more.
 pub fn Helper.news(edit self) -> List<News> {
   // The helper's end is always reported, after all that it said.

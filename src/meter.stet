@@ -57,15 +57,16 @@ pub fn Meter.start(edit self, request: Request) {
 }
 
 // Returns the command to send now, if there is one. `has_rested` says that the last reading was so
-// long ago that someone may have touched the meter since.
-pub fn Meter.next_command(edit self, has_rested: Bool) -> Command? {
+// long ago that someone may have touched the meter since, and `has_stalled` says that of the
+// helper's last answer of any kind.
+pub fn Meter.next_command(edit self, has_rested: Bool, has_stalled: Bool = false) -> Command? {
   claim (result is not none) == old (@job is not none and @asked is none)
 
   if @asked is not none { return none }
   wanted = (try @job).settings
 
   // The time that a job's own settings take isn't a rest, or a slow meter would never be read.
-  if has_rested and not @has_sent_setting { (@mode, @range) = (none, none) }
+  if has_stalled or (has_rested and not @has_sent_setting) { (@mode, @range) = (none, none) }
 
   // Any answer marks the end of a reading's repeats. If no setting is due, SYNC gets one.
   if not @is_in_step or (@repeatable is not none and @settings() == wanted) {

@@ -3,6 +3,7 @@ import exec
 import net
 import system
 import tasks
+import unix
 import ./broker { Broker }
 import ./connection { Connection }
 import ./doorbell { Bell }
@@ -17,6 +18,10 @@ import ./turns { ScriptId }
 
 // How often to look for waiting scripts that have gone, while the meter is in use.
 const roll_call_interval = 250ms
+
+// Between a READ's own commands, a shorter pause than this isn't a rest, however short the trust.
+// There's always some pause, so its settings could otherwise be sent for ever.
+const shortest_stall = 250ms
 
 pub data Options {
   max_overtakes: Size,
@@ -39,8 +44,11 @@ type Server {
   last_command_at: MonotonicTime = MonotonicTime.distant_past(),
   holder_answered_at: MonotonicTime = MonotonicTime.distant_past(),
   last_outcome_at: MonotonicTime = MonotonicTime.distant_past(),
-  last_reading_at: MonotonicTime = MonotonicTime.distant_past(),
   last_roll_call_at: MonotonicTime = MonotonicTime.distant_past(),
+  // The earliest that the answer to the last command, and the last reading, can have come. The
+  // broker may hear them much later, if it's suspended. Both are values of `uptime`.
+  earliest_answer_at: Duration = 0s,
+  last_reading_at: Duration = 0s,
 }
   // Only a new command starts the helper's time again, so nothing that's said puts off a timeout.
   claim every method {
@@ -57,6 +65,9 @@ type Server {
     @last_reading_at == old @last_reading_at
       or any Broker.hear(_, _) returned some(outcome) { outcome.result is :reading(_) }
   }
+
+// Unlike the monotonic clock, this goes on while the computer is asleep, as the meter's rest does.
+fn uptime() -> Duration { Process.read_clock(:since_boot) / 1000 * 1us }
 
 // The command is a SYNC that the broker gave while it was out of step.
 spec fn is_resync(command: Command) -> Bool {
@@ -138,6 +149,7 @@ fn Server.serve(edit self) {
     invariant @knows_helper()
 
     @admit_visitors()
+    @note_silence()
     was_busy = not @broker.is_free()
     doorbell.listen_during(@bells(), edit callers, () => @hear_helper())
 
@@ -170,6 +182,24 @@ fn Server.admit_visitors(edit self) {
   }
 }
 
+fn Server.note_silence(edit self) {
+  // The time only moves on to one after which the helper was found to have said nothing.
+  claim @earliest_answer_at == old @earliest_answer_at
+    or (last uptime returned now
+      and now == @earliest_answer_at
+      and after uptime returned _ { Helper.is_silent returned true })
+
+  if @broker.meter.asked is none { return }
+  now = uptime()
+  if @helper.is_silent() { @earliest_answer_at = now }
+}
+
+// The silence is noted so often that a slow answer adds next to nothing to the rest after it.
+fn Server.silence_deadline(self) -> MonotonicTime? {
+  if @broker.meter.asked is none { return none }
+  Clock.monotonic() + max(@options.trust / 50, 5ms)
+}
+
 fn Server.hear_helper(edit self) {
   claim if succeeds and (old self).knows_helper() { @knows_helper() }
 
@@ -183,6 +213,9 @@ fn Server.hear_helper(edit self) {
   claim before Server.deliver(server, outcome) {
     outcome.result is :fault(_) or after Helper.news returned _ { server.lobby.was_seen_in_place() }
   }
+
+  // A rest is counted from the earliest that its reading can have come, however late that's heard.
+  claim @last_reading_at == old @last_reading_at or @last_reading_at == old @earliest_answer_at
 
   // An answer is only still awaited if there was time left for it.
   claim if succeeds and @broker.meter.asked is not none {
@@ -206,9 +239,7 @@ fn Server.hear_helper(edit self) {
     }
 
     outcome = @broker.hear(answer) else continue
-
-    // The meter is already resting while its reading is logged, which can take seconds.
-    if outcome.result is :reading(_) { @last_reading_at = Clock.monotonic() }
+    if outcome.result is :reading(_) { @last_reading_at = @earliest_answer_at }
     @deliver(outcome)
   }
 
@@ -458,8 +489,8 @@ fn Server.use_meter(edit self) {
   }
 
   // The broker is told that the meter has rested just when the limit has passed since its reading.
-  claim before Broker.next_command(_, has_rested) {
-    last Clock.monotonic returned now
+  claim before Broker.next_command(_, has_rested, _) {
+    last uptime returned now
       and has_rested == (now >= (old @last_reading_at) + (old @options).trust)
   }
 
@@ -479,8 +510,11 @@ fn Server.use_meter(edit self) {
     @end_long_waits()
     if not @broker.meter.needs_command() { return }
     @lobby.check_in_place()
-    has_rested = Clock.monotonic() >= @last_reading_at + @options.trust
-    command = @broker.next_command(has_rested) else return
+    now = uptime()
+    has_rested = now >= @last_reading_at + @options.trust
+    has_stalled = now >= @earliest_answer_at + max(@options.trust, shortest_stall)
+    command = @broker.next_command(has_rested, has_stalled) else return
+    @earliest_answer_at = now
     @helper.send(command) catch e {
       Log.line("{e}")
       @lose_step(:helper_ended)
@@ -507,6 +541,7 @@ fn Server.wait(edit self) {
   var until = @lobby.next_look
   for deadline in [
     @answer_deadline(),
+    @silence_deadline(),
     @idle_deadline(),
     @linger_deadline(),
     @first_wait_deadline(),

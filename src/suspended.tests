@@ -39,10 +39,11 @@ test "the meter rests while the whole computer is asleep" with scenarios {
     var ecg = Script.connect("ecg")
     expect ecg.ask("READ") == "READING 4.998 dcv auto #1"
 
-    // Only this clock counts the sleep. The broker reads it far fewer times than this.
+    // Only this clock counts the sleep. The answers that the broker leaves are used up at the end.
     woke_at = Process.read_clock(:since_boot) + 1h.micros() * 1000
     for _ in 0..100 { Process.read_clock.answer_next(woke_at) }
     Rig.turn_knob(Settings { mode: :acv })
     expect ecg.ask("READ") == "READING 4.998 dcv auto #2"
+    while Process.read_clock(:since_boot) == woke_at {}
   })
 }
