@@ -1,22 +1,35 @@
 """Shared by the Python tests. $PROGRAM is the built program."""
 import json
 import os
-import signal
+import reprlib
 import subprocess
+import sys
 import tempfile
+import threading
 import time
+import traceback
+from concurrent.futures import ThreadPoolExecutor
 from subprocess import PIPE
 
 PROGRAM = os.environ["PROGRAM"]
 SIMULATOR = [PROGRAM, "simulate", "--switch-time", "0s", "--read-time", "0s"]
 
 
-def time_out(*_):
-    raise TimeoutError("the test is stuck")
+def run_all(cases):
+    """Runs each case, which is a function and its arguments, and reports all that fail."""
 
+    def passes(case):
+        try:
+            case[0](*case[1:])
+            return True
+        except Exception:
+            print(f"{case[0].__name__}{reprlib.repr(case[1:])}: {traceback.format_exc()}")
+            return False
 
-signal.signal(signal.SIGALRM, time_out)
-signal.alarm(120)
+    with ThreadPoolExecutor(6) as pool:
+        failures = list(pool.map(passes, cases)).count(False)
+    if failures:
+        sys.exit(f"{failures} of {len(cases)} cases failed")
 
 
 def eventually(condition):
@@ -27,7 +40,7 @@ def eventually(condition):
 
 
 class Broker:
-    """A broker in a folder of its own. It's killed at the end of the block, as are its scripts."""
+    """A broker in a folder of its own. It and its scripts are killed after the block, or a minute."""
 
     def __init__(self, helper=SIMULATOR, stderr=None):
         self.home = tempfile.mkdtemp(dir=".")
@@ -35,12 +48,18 @@ class Broker:
         options = ["--pipes", self.pipes, "--log", self.log, "--helper", helper[0], "--"]
         self.process = subprocess.Popen([PROGRAM, "serve", *options, *helper[1:]], stderr=stderr)
         self.started = [self.process]
+        self.watchdog = threading.Timer(60, self.kill)
 
     def __enter__(self):
+        self.watchdog.start()
         eventually(lambda: os.path.exists(self.log))
         return self
 
     def __exit__(self, *_):
+        self.watchdog.cancel()
+        self.kill()
+
+    def kill(self):
         for process in self.started:
             process.kill()
             process.wait()
