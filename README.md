@@ -91,6 +91,8 @@ A request that has been in the queue for its limit leaves it, and gets `ERROR th
 
 A waiting script that has closed both its pipes, as a killed one has, leaves the queue within a second, and no reading is taken for it. One that's killed after its turn has come is still read for, just as a freed script's `READ` ends as usual. That reading is logged, and with a slow helper it may be taken seconds after the script has gone. A script that has closed only NAME.in still gets its answers.
 
+The same goes for a script's pipes to and from `connect`, which exits with 1 if both are closed before the last answer. **A script counts as present for as long as any process has its pipes,** such as a child of it. So to stop a script, stop its children too.
+
 A helper for a real meter speaks the first four on its standard input and output. After a timeout or a nonsensical answer, the broker sends it `SYNC` with a new number, ignores all until that comes back, and sets the mode and range again. If it doesn't come back, the helper is stopped and started anew.
 
 The helper may print a reading more than once. The broker drops each repeat, and reports it on standard error. To tell a repeat from a new reading with the same text, it always has the helper answer something between a reading and the next `READ`, which is a `SYNC` if no setting is due.

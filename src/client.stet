@@ -10,6 +10,7 @@ import tasks
 import unix
 import ./inflow
 import ./lobby { Visitor }
+import ./presence { Presence }
 import ./protocol { Order }
 
 // How long a broker has to take the pipes, and to reply if they're an operator's.
@@ -18,6 +19,7 @@ const patience = 10s
 // Stands in for the helper command, so that a script that would run the helper can run this
 // instead. It relays standard input and output.
 pub fn run(folder: Path, name: Str) {
+  script = Presence.watch()
   (commands, answers) = connect(folder, :script, name)
   var received = 0
   (output_failure, sent) = tasks.race(
@@ -25,7 +27,7 @@ pub fn run(folder: Path, name: Str) {
       relay_answers(answers, edit received) catch e { return some(e) }
       none
     },
-    () => relay_commands(commands),
+    () => relay_commands(commands, script),
   )
 
   if output_failure is some(failure) { fail failure }
@@ -92,13 +94,13 @@ fn open_pipe(path: Path, direction: exec.Direction) -> net.Conn {
 }
 
 // Returns the number of lines sent, or none if it was stopped before the end of the input. It keeps
-// waiting after that, since it's the last answer that ends the work.
-fn relay_commands(commands: net.Conn) -> Int? {
+// waiting after that, since it's the last answer that ends the work, unless the script goes first.
+fn relay_commands(commands: net.Conn, script: Presence) -> Int? {
   var sent = 0, is_mid_line = false
   loop {
     match Stdin.read(4096) {
       :ok(bytes) => {
-        if Net.write(commands, bytes) is not :sent { return none }
+        if not pass_on(commands, bytes, script) { return none }
         sent += bytes.count(byte => byte == '\n')
         if bytes.last() is some(last) { is_mid_line = last != '\n' }
       }
@@ -109,13 +111,19 @@ fn relay_commands(commands: net.Conn) -> Int? {
 
   // A helper answers a last line that has no ending, and the broker would ignore it.
   if is_mid_line {
-    if Net.write(commands, "\n") is not :sent { return none }
+    if not pass_on(commands, "\n", script.after_input()) { return none }
     sent += 1
   }
 
   Net.close(commands)
-  _ = tasks.sleep(forever)
+  script.after_input().wait_until_gone()
   sent
+}
+
+// Gives up if the script has gone, or goes while the broker isn't reading.
+fn pass_on(commands: net.Conn, bytes: [u8], script: Presence) -> Bool {
+  not script.is_gone()
+    and tasks.cancel_when(() => Net.write(commands, bytes), () => script.wait_until_gone()) is :sent
 }
 
 fn relay_answers(answers: net.Conn, edit received: Int) {

@@ -4,8 +4,8 @@ import itertools
 import os
 import signal
 import socket
-import tempfile
 import time
+from pathlib import Path
 from subprocess import PIPE
 
 from common import Broker, eventually, run_all
@@ -51,10 +51,11 @@ def closes_both(lines, streams):
 
 
 def reads_from_a_file(lines):
-    with Broker() as broker, tempfile.TemporaryFile(dir=".") as file:
-        file.write(lines)
-        file.seek(0)
-        a, b = in_a_sequence(broker), broker.connect("b", stdin=file)
+    with Broker() as broker:
+        path = Path(broker.home, "commands")
+        path.write_bytes(lines)
+        with path.open() as file:
+            a, b = in_a_sequence(broker), broker.connect("b", stdin=file)
         wait_for_request(broker)
         b.stdout.close()
         expect_gone(broker, a, b)
