@@ -230,6 +230,15 @@ pub fn is_just_after(start: MonotonicTime, time: Duration) -> Bool {
   time <= Clock.monotonic() - start < time + 50ms
 }
 
+// How many dropped readings these lines of the broker's account for, singly or by their number.
+pub fn drops_reported(reports: Str) -> Int {
+  reports.lines().sum(line => match line.words().list() {
+    ["dropped", "a", "reading", ..] => 1
+    ["dropped", count, "more", ..] => count.to_int() else panic("it's not a number")
+    else => 0
+  })
+}
+
 // The scripts whose readings are in the log, in order.
 pub fn scripts_logged() -> Text {
   io.read_text("readings").lines().map(line => json.decode<Entry>(line).script).join(" ")
