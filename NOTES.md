@@ -19,6 +19,7 @@ None.
 13. Only a script's own `URGENT` changes whether its requests are urgent.
 14. An urgent reading is taken under its own script's settings, and so is the next ordinary one.
 15. A broker that has lost its folder logs no later reading, and gives none to a script.
+16. No script's answer waits for anyone to read the broker's reports.
 
 ## Other rules
 - A request joins the queue when the broker reads it, which is once its script's earlier lines have been answered. Those that come while the broker waits for the log or stops a helper are queued in the order that their scripts began to write. Those that come at the same instant are queued in no promised order.
@@ -33,6 +34,7 @@ None.
 - A request gets two tries at resynchronizing or starting the helper, and then an error. The `SYNC` between two readings counts as one. The next request tries again.
 - A late reading is dropped. It's reported on standard error and not in the log, since its settings can't be vouched for. One that's under way when the broker is stopped isn't logged either.
 - A repeated reading is dropped and reported in the same way, and the settings stay trusted. A spare reading with any other text makes no sense.
+- Reports that are left out, because standard error is full or closed, aren't counted or written later. The helper's standard error is a pipe to the broker, so it's never a terminal, and what it writes after the broker is killed is lost.
 - A reading that can't be logged is withheld, and its script gets an error. The log may be moved away at any time, and a new one is then begun.
 - If another program has locked the log, the whole broker waits for up to 5 seconds, and then withholds the reading. Stopping a helper holds it up for up to a second. `status`, `free`, `ERROR the meter is busy` and a killed script's leaving all wait for that too.
 - The meter isn't free until its last reading has been logged. So a request whose `WAIT` runs out while the broker waits for the log is told that the meter is busy.

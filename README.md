@@ -37,6 +37,8 @@ The broker can't see the meter's knob, or that it was switched off and on. So if
 
 The meter also rests while the broker is suspended, or the computer is asleep. If the broker can't tell when an answer came, it counts the rest from the earliest moment that it could have. It can only miss a suspension that begins in the instant between choosing a command and writing it.
 
+The broker reports on standard error, and passes on there what the helper writes to its own. It never waits for those reports to be read, and leaves out any that can't be written at once.
+
 `benchmeter simulate --help` shows how to make the simulated meter slow or late.
 
 ## Letting an urgent test go first

@@ -10,19 +10,19 @@ pub const grace = 1s
 
 type Running { child: exec.Child, input: net.ConnId, output: net.ConnId, lines: Inflow }
 
-pub type Helper { command: exec.Command, running: Running? = none }
+pub type Helper { command: exec.Command, errors: net.ConnId, running: Running? = none }
 
 // `said` holds none for a line that isn't an answer.
 pub type News = said(Answer?) | ended
 
-// Fails if the program can't be started.
-pub fn Helper.start(command: exec.Command) -> Helper {
-  Helper { command, running: launch(command) }
+// `errors` is for its standard error. Fails if the program can't be started.
+pub fn Helper.start(command: exec.Command, errors: net.ConnId) -> Helper {
+  Helper { command, errors, running: launch(command, errors) }
 }
 
-fn launch(command: exec.Command) -> Running {
+fn launch(command: exec.Command, errors: net.ConnId) -> Running {
   // As a tree, a helper that's a script leaves nothing behind that might still use the meter.
-  options = exec.Start { input: :pipe, output: :pipe, error: :inherit, group: :tree(0s) }
+  options = exec.Start { input: :pipe, output: :pipe, error: :conn(errors), group: :tree(0s) }
   child = match exec.start(command, options) {
     :started(started) => started
     :not_runnable => fail error.other("can't start the helper: it isn't a program")
@@ -39,10 +39,10 @@ pub spec fn Helper.is_running(self) -> Bool { @running is not none }
 // Fails if the helper can't be started, or has stopped taking commands.
 pub fn Helper.send(edit self, command: Command) {
   claim if succeeds { @is_running() }
-  claim before launch(_) { not (old self).is_running() }
+  claim before launch(_, _) { not (old self).is_running() }
   claim before Net.write_some(_, bytes) { bytes == command.line() and not Net.write_some called }
 
-  if @running is none { @running = launch(@command) }
+  if @running is none { @running = launch(@command, @errors) }
   some(running) = @running else panic("it was just started")
   line = command.line()
   if Net.write_some(running.input, line) is :sent(count) and count == line.size { return }

@@ -5,7 +5,12 @@ with Exec, Scripts = FakeExec.new(), Net = FakeStreams.new()
 
 fn helper_that(steps: List<ScriptStep>) -> Helper {
   Exec.register("meter", Script { steps })
-  Helper.start(exec.any_program("meter"))
+  start_meter()
+}
+
+fn start_meter() -> Helper {
+  :ok(_, errors) = Exec.pipe() else panic("no pipe")
+  Helper.start(exec.any_program("meter"), errors.into_id())
 }
 
 fn Helper.news_in_a_second(edit self) -> List<News> {
@@ -58,6 +63,4 @@ test "a helper that takes only part of a command is stopped, so the next isn't j
   expect helper.output() is none
 }
 
-test "a helper that's missing fails to start" {
-  expect Helper.start(exec.any_program("meter")) fails error.Error { .. }
-}
+test "a helper that's missing fails to start" { expect start_meter() fails error.Error { .. } }

@@ -9,7 +9,9 @@ import exec
 import io
 import sockets
 import tasks
+import unix
 import ./client
+import ./reports { Reports }
 import ./server
 import ./simulator
 
@@ -62,25 +64,37 @@ fn run_client(work: fn() fails error.Error | io.Error) -> u8 {
   })
 }
 
-fn main() -> u8 {
-  command = cli.read<Benchmeter>("benchmeter") catch e { return cli.report(e) }
-  match command {
-    :serve(arguments, serve) => until_signal(() => {
-      helper = exec.any_program(serve.helper.setting(), arguments)
-      options = server.Options {
-        max_overtakes: serve.max_overtakes,
-        timeout: serve.timeout,
-        max_idle: serve.max_idle,
-        linger: serve.linger,
-        trust: serve.trust,
-      }
+// The list leaves out the system's own Log, which waits for its reader. So the compiler sees to it
+// that all of the broker's reports go through Reports.
+fn run_broker(helper_arguments: [Text], serve: Serve) -> u8
+    uses files, programs, tasks, Clock, unix.Process, Random, Timer, Stderr, Log.implement,
+      Stderr.implement, Signals.catch, Signals.exit_with_signal, Signals.received, Signals.release,
+      exec.any_program {
+  helper = exec.any_program(serve.helper.setting(), helper_arguments)
+  options = server.Options {
+    max_overtakes: serve.max_overtakes,
+    timeout: serve.timeout,
+    max_idle: serve.max_idle,
+    linger: serve.linger,
+    trust: serve.trust,
+  }
 
-      server.run(serve.pipes.path(), serve.log.path(), helper, options) catch e {
+  // allow(unused-provider): its own calls are meant for the system's Stderr.
+  with Log, Stderr = Reports.open() {
+    reports.relay_during(helper_errors => until_signal(() => {
+      server.run(serve.pipes.path(), serve.log.path(), helper, helper_errors, options) catch e {
         return report("{e}")
       }
 
       0
-    })
+    }))
+  }
+}
+
+fn main() -> u8 {
+  command = cli.read<Benchmeter>("benchmeter") catch e { return cli.report(e) }
+  match command {
+    :serve(arguments, serve) => run_broker(arguments, serve) catch e { report("{e}") }
     :connect(name, connect) => run_client(() => client.run(connect.pipes.path(), name))
     :status(connect) => run_client(() => client.give_order(connect.pipes.path(), :status))
     :free(number, connect) =>

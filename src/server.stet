@@ -77,7 +77,13 @@ spec fn is_resync(command: Command) -> Bool {
 }
 
 // Serves scripts until the task is canceled.
-pub fn run(pipes: Path, log: Path, helper_command: exec.Command, options: Options) {
+pub fn run(
+  pipes: Path,
+  log: Path,
+  helper_command: exec.Command,
+  helper_errors: net.ConnId,
+  options: Options,
+) {
   // A new helper may find the meter set to anything. So one is only started while the broker is out
   // of step, which makes it send SYNC and then both settings.
   claim before Helper.send(helper, command) { helper.is_running() or is_resync(command) }
@@ -114,7 +120,7 @@ pub fn run(pipes: Path, log: Path, helper_command: exec.Command, options: Option
     options,
     lobby: Lobby.open(pipes),
     logbook: Logbook.open(log),
-    helper: Helper.start(helper_command),
+    helper: Helper.start(helper_command, helper_errors),
     broker: Broker.new(options.max_overtakes),
   }
 
