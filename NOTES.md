@@ -34,6 +34,7 @@ None.
 - A request gets two tries at resynchronizing or starting the helper, and then an error. The `SYNC` between two readings counts as one. The next request tries again.
 - A late reading is dropped. It's reported on standard error and not in the log, since its settings can't be vouched for. One that's under way when the broker is stopped isn't logged either.
 - A repeated reading is dropped and reported in the same way, and the settings stay trusted. A spare reading with any other text makes no sense.
+- A broker that's stopping may take up to a second longer to exit, if it has yet to give the number of some dropped readings. Its helper, its pipes and its folder don't wait for that.
 - Reports that are left out, because standard error is full or closed, aren't counted or written later. The helper's standard error is a pipe to the broker, so it's never a terminal, and what it writes after the broker is killed is lost.
 - A reading that can't be logged is withheld, and its script gets an error. The log may be moved away at any time, and a new one is then begun.
 - If another program has locked the log, the whole broker waits for up to 5 seconds, and then withholds the reading. Stopping a helper holds it up for up to a second. `status`, `free`, `ERROR the meter is busy` and a killed script's leaving all wait for that too.

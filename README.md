@@ -37,7 +37,7 @@ The broker can't see the meter's knob, or that it was switched off and on. So if
 
 The meter also rests while the broker is suspended, or the computer is asleep. If the broker can't tell when an answer came, it counts the rest from the earliest moment that it could have. It can only miss a suspension that begins in the instant between choosing a command and writing it.
 
-The broker reports on standard error, and passes on there what the helper writes to its own. It never waits for those reports to be read, and leaves out any that can't be written at once.
+The broker reports on standard error, and passes on there what the helper writes to its own. It never waits for those reports to be read, and leaves out any that can't be written at once. It reports at most ten dropped readings singly in a second, and gives the number of the others in at most one line a second.
 
 `benchmeter simulate --help` shows how to make the simulated meter slow or late.
 

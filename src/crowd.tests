@@ -7,7 +7,7 @@ import tasks
 import server/scenarios
 import ./logbook { Entry }
 import ./protocol { Mode, Range, Settings }
-import ./workshop { Rig, RigState, Script, Trouble, is_just_after, with_broker }
+import ./workshop { Rig, RigState, Script, Trouble, drops_reported, is_just_after, with_broker }
 
 with Rig = RigState.new()
 
@@ -189,7 +189,7 @@ test "however often and late the helper repeats its readings, each READ gets its
     taken = Rig.readings().size
     expect testers.all(tester => tester.errors == 0) and logged().size == taken
     expect testers.flat_map(tester => tester.readings).sorted() == List.filled_by(taken, at => at)
-    expect broker.stderr().count("dropped a reading") == repeats[..taken].sum()
+    expect drops_reported(broker.stderr()) == repeats[..taken].sum()
   })
 }
 

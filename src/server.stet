@@ -7,6 +7,7 @@ import unix
 import ./broker { Broker }
 import ./connection { Connection }
 import ./doorbell { Bell }
+import ./drops { Drops }
 import ./helper { Helper }
 import ./inflow { Line }
 import ./lobby { Lobby }
@@ -37,6 +38,7 @@ type Server {
   logbook: Logbook,
   helper: Helper,
   broker: Broker,
+  drops: Drops = Drops.new(),
   scripts: Map<ScriptId, Connection> = Map(),
   scripts_seen: Size = 0,
   operators: List<Connection> = [],
@@ -126,20 +128,23 @@ pub fn run(
 
   Log.line("ready for scripts in {pipes.display()}")
   server.serve() catch e {
-    server.stop()
+    server.stop().finish()
     fail e
   }
 
-  server.stop()
+  server.stop().finish()
 }
 
-fn Server.stop(edit self) {
+// The pipes and the folder are let go of when this returns, so they don't wait for the last report.
+fn Server.stop(take self) -> Drops {
   @helper.stop()
 
   // The next broker won't know that a write has failed.
   as_cleanup(() => @logbook.recover()) catch e {
     Log.line("the log isn't safe to add to, so move it away before the next start: {e}")
   }
+
+  @drops
 }
 
 // The broker only trusts the meter's settings while the helper that confirmed them is running.
@@ -166,6 +171,7 @@ fn Server.serve(edit self) {
     for id in callers { @hear_script(id) }
     callers.clear()
     @end_idle_sequence()
+    @drops.give_count_if_due()
     doorbell.listen_during(@bells(), edit callers, () => @use_meter())
     @wait()
   }
@@ -241,7 +247,7 @@ fn Server.hear_helper(edit self) {
     }
 
     if answer is some(:reading(value)) and @broker.meter.asked is not some(:read) {
-      Log.line("dropped a reading that was late or wasn't asked for: {value}")
+      @drops.report(value)
     }
 
     outcome = @broker.hear(answer) else continue
@@ -552,6 +558,7 @@ fn Server.wait(edit self) {
     @linger_deadline(),
     @first_wait_deadline(),
     @roll_call_deadline(),
+    @drops.count_deadline(),
   ] {
     until = min(until, deadline else continue)
   }
