@@ -1,26 +1,28 @@
 #!/usr/bin/env python3
 """`connect` gives up if no broker takes it within 10 seconds, whatever is done to its pipes."""
+import itertools
 import os
+import signal
 import subprocess
 import tempfile
 import time
 from subprocess import PIPE
 
-from common import PROGRAM, eventually, run_all
+from common import PROGRAM, Broker, eventually, run_all
 
 START_BROKER = '"$PROGRAM" serve --pipes bench --log readings --helper cat'
 
 
-def gives_up(chore):
+def gives_up(chore, lines):
     home = tempfile.mkdtemp(dir=".")
-    os.mkdir(f"{home}/bench")
-    start = time.monotonic()
+    os.mkdir(f"{home}/bench", 0o700)
     command = [PROGRAM, "connect", "--pipes", "bench", "a"]
     with subprocess.Popen(command, cwd=home, stdin=PIPE, stdout=PIPE, stderr=PIPE) as script:
         try:
-            script.stdin.write(b"READ\n")
+            script.stdin.write(lines)
             script.stdin.close()
             eventually(lambda: len(os.listdir(f"{home}/bench")) == 2)
+            start = time.monotonic()
             time.sleep(1)
             subprocess.run(chore, shell=True, cwd=home)
             assert script.wait(start + 11 - time.monotonic()) == 1
@@ -29,5 +31,29 @@ def gives_up(chore):
             script.kill()
 
 
-chores = ["rm bench/*", "rm -r bench", f"rm bench/*; timeout 2 {START_BROKER}"]
-run_all([(gives_up, chore) for chore in chores])
+def waits_once_taken():
+    with Broker() as broker:
+        a, b = broker.connect("a"), broker.connect("b")
+        eventually(lambda: broker.states() == ["idle", "idle"])
+        broker.process.send_signal(signal.SIGSTOP)
+        a.stdin.write(b"READ\n")
+        time.sleep(11)
+        broker.process.send_signal(signal.SIGCONT)
+        assert a.communicate()[0] == b"READING 4.998 dcv auto #1\n" and a.returncode == 0
+        assert b.communicate()[0] == b"" and b.returncode == 0
+
+
+chores = [
+    "rm bench/*",
+    "rm bench/*.in",
+    "rm bench/*.out",
+    "rm -r bench",
+    "rm -r bench; mkdir bench",
+    "rm -r bench; touch bench",
+    "mv bench old",
+    f"rm bench/*; timeout 2 {START_BROKER}",
+    # This is what a broker does that finds the second pipe gone after it has opened the first.
+    "exec 3< $(ls bench/*.in); rm bench/*; sleep 1",
+]
+cases = [(gives_up, *pair) for pair in itertools.product(chores, [b"READ\n", b""])]
+run_all([(waits_once_taken,)] + cases)
