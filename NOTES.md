@@ -53,5 +53,5 @@ None.
 - A line may have 4,096 bytes with its ending, and a longer one gets an error. A last line with no ending is ignored in a pipe, but `connect` supplies the ending.
 - The broker makes a missing folder private to its user. Pipes that nobody opens, and other files there, are left alone. Only one broker may use a folder, and it exits with 1 if that's removed, moved or replaced, or it may no longer look at it. A reading that it had already accepted is still logged and handed on. If the folder is moved away and back while the broker is suspended or held up, it may accept one more before it exits.
 - When the broker stops, so does the helper, which has a second between SIGTERM and SIGKILL. The scripts see their pipes end, and their settings aren't kept.
-- `connect` adds its process id to the script's name. It exits with 1 if no broker takes it within 10 seconds, or if the broker or the script goes before the script has had all its answers.
+- `connect` adds its process id to the script's name. It exits with 1 if no broker takes it within 10 seconds, at once if both its pipes' names go before that, or if the broker or the script goes before the script has had all its answers.
 - To `connect`, a script has gone once its input has ended and nobody has the pipe from its output. Input from a file, as by `< file`, counts as ended. If its output is a socket or a terminal, it can't tell that the script has gone until the next answer.

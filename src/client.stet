@@ -16,11 +16,16 @@ import ./protocol { Order }
 // How long a broker has to take the pipes, and to reply if they're an operator's.
 const patience = 10s
 
+const not_taken = "no broker has taken the pipes"
+
 // Stands in for the helper command, so that a script that would run the helper can run this
 // instead. It relays standard input and output.
 pub fn run(folder: Path, name: Str) {
   script = Presence.watch()
   (commands, answers) = connect(folder, :script, name)
+
+  // Nothing has been asked yet, so all that can be there is the pipe's end.
+  error.check(Net.peek(answers) is :quiet, not_taken)
   var received = 0
   (output_failure, sent) = tasks.race(
     () => {
@@ -68,19 +73,23 @@ fn connect(
   }
 }
 
-// The broker removes the names once it has the pipes open.
+// The broker removes the names once it has the pipes open. If someone else removes them, the pipe
+// for answers has ended by the time that this returns.
 fn wait_for_broker(input_path: Path, output_path: Path, first_line: Str) -> (net.Conn, net.Conn) {
   file_details.make_pipe(output_path, 0o666)
 
   // A pipe that's opened both ways doesn't need a reader yet.
   pipes = (open_pipe(input_path, :both), open_pipe(output_path, :reads))
 
+  // A pipe that has never had a writer doesn't end.
+  _first_writer = open_pipe(output_path, :writes)
+
   // A broker that's often held up by its log then deals with this as soon as it takes the pipes.
   pipes.0.add(first_line)
   deadline = Clock.monotonic() + patience
-  while io.exists(output_path) {
+  while io.exists(input_path) or io.exists(output_path) {
     is_waiting = Clock.monotonic() < deadline and tasks.sleep(5ms) is :woke
-    error.check(is_waiting, "no broker has taken the pipes")
+    error.check(is_waiting, not_taken)
   }
 
   pipes
