@@ -66,23 +66,33 @@ fn connect(
   first_line: Str = "",
 ) -> (net.Conn, net.Conn) {
   (input_path, output_path) = visitor.pipes(folder, "{name}-{Process.pid()}")
+  draft_path: Path = "{folder}/{name}-{Process.pid()}.new"
   file_details.make_pipe(input_path, 0o666)
-  wait_for_broker(input_path, output_path, first_line) catch e {
-    as_cleanup(() => for path in [input_path, output_path] { io.remove(path, durable: false) })
+  wait_for_broker(input_path, output_path, draft_path, first_line) catch e {
+    as_cleanup(
+      () => for path in [input_path, output_path, draft_path] { io.remove(path, durable: false) }
+    )
     fail e
   }
 }
 
 // The broker removes the names once it has the pipes open. If someone else removes them, the pipe
 // for answers has ended by the time that this returns.
-fn wait_for_broker(input_path: Path, output_path: Path, first_line: Str) -> (net.Conn, net.Conn) {
-  file_details.make_pipe(output_path, 0o666)
+fn wait_for_broker(
+  input_path: Path,
+  output_path: Path,
+  draft_path: Path,
+  first_line: Str,
+) -> (net.Conn, net.Conn) {
+  file_details.make_pipe(draft_path, 0o666)
 
   // A pipe that's opened both ways doesn't need a reader yet.
-  pipes = (open_pipe(input_path, :both), open_pipe(output_path, :reads))
+  pipes = (open_pipe(input_path, :both), open_pipe(draft_path, :reads))
 
-  // A pipe that has never had a writer doesn't end.
-  _first_writer = open_pipe(output_path, :writes)
+  // A pipe that has never had a writer doesn't end. It only gets its name once it has had one,
+  // since a broker may then take it at any moment.
+  _first_writer = open_pipe(draft_path, :writes)
+  io.rename(draft_path, output_path, durable: false)
 
   // A broker that's often held up by its log then deals with this as soon as it takes the pipes.
   pipes.0.add(first_line)

@@ -6,6 +6,7 @@ import signal
 import subprocess
 import tempfile
 import time
+from concurrent.futures import ThreadPoolExecutor
 from subprocess import PIPE
 
 from common import PROGRAM, Broker, eventually, run_all
@@ -43,6 +44,12 @@ def waits_once_taken():
         assert b.communicate()[0] == b"" and b.returncode == 0
 
 
+def is_taken_at_any_moment():
+    """A broker that others keep busy looks at the folder while these are still opening their pipes."""
+    with Broker() as broker, ThreadPoolExecutor(8) as pool:
+        assert all(states == [] for states in pool.map(lambda _: broker.states(), range(2000)))
+
+
 chores = [
     "rm bench/*",
     "rm bench/*.in",
@@ -56,4 +63,4 @@ chores = [
     "exec 3< $(ls bench/*.in); rm bench/*; sleep 1",
 ]
 cases = [(gives_up, *pair) for pair in itertools.product(chores, [b"READ\n", b""])]
-run_all([(waits_once_taken,)] + cases)
+run_all([(waits_once_taken,), (is_taken_at_any_moment,)] + cases)
