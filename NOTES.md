@@ -1,7 +1,7 @@
 # Notes
 
 ## Open questions
-None.
+- **Is it enough that a short `--trust` only notices a suspension of 250 ms between a `READ`'s own settings?** Rule 7 asks for them to be confirmed after any rest of `--trust`. But there's always some pause between two commands, so with `--trust 0s` no `READ` would ever be sent. After a reading, the limit is exact.
 
 ## Rules that must always hold
 1. A reading goes only to the script that asked for it.

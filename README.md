@@ -123,7 +123,7 @@ The rules are:
 - **Only a script's own `URGENT` changes whether its requests are urgent.** A script starts with it off. `URGENT` gets `OK` without a turn, changes no mode, range or `WAIT`, and gives the meter nothing to do (src/broker.stet).
 - **A reading goes only to the connection of the script that asked,** and no script is given a reading but one that the broker accepted (src/server.stet).
 - **A reading is logged before it's handed on,** as one line of JSON that's added to the broker's log file. That line has the reading, the script and the request's settings. Logging only withholds a reading if its line can't be added. Once a write has failed, for any reason but another program's lock, it adds no line until a repair has succeeded. That the repair makes the log safe is only tested (src/logbook.stet, src/server.stet).
-- **A broker that has lost its folder logs and hands on no later reading.** It looks for the folder after each reading has come, and before each command to the helper, and only goes on if it's in place, or if too many files are open to look. That it then exits with 1 is only tested (src/lobby.stet, src/server.stet).
+- **A broker that has lost its folder logs and hands on no later reading.** It looks for the folder after each reading has come, and before each command to the helper, and only goes on if it's in place, or if too many files are open to look. A folder that's moved away and back between two looks passes. That the broker exits with 1 is only tested (src/lobby.stet, src/server.stet).
 - **No request in the queue is overtaken more often than `--max-overtakes` allows,** even by urgent ones. One that leaves the queue without its turn overtakes nobody, and the others keep their places and their counts. With nothing urgent in the queue, a request that needs no switch goes first, if the limit lets it. A whole sequence counts as one request, and the count starts when the broker reads the request. That it reads them in the order they came is only tested (src/turns.stet, src/broker.stet).
 - **The oldest urgent request goes first, if `--max-overtakes` lets it,** and no request that joins the queue later goes before it. The only ordinary requests that go before it are older ones that may not be overtaken again, but there can be any number of those. The broker doesn't choose to linger while an urgent request waits. That its turn then begins at once is only tested (src/turns.stet, src/server.stet).
 - **During a sequence, the helper is only sent that script's commands.** A sequence lasts until its script sends `END` or leaves, or it's called off. `END` only gets `OK` if the script still has the meter. Once it's called off, `READ`, `BEGIN` and that `END` get only errors (src/broker.stet).
@@ -139,9 +139,10 @@ The rules are:
 - That a folder has only one broker.
 - That a change of range goes before a change of mode, and that the oldest ordinary request wins a tie.
 - That a logged line's time is right, and that it outlasts a crash or a power cut, even after disk errors. That the log recovers once the disk works, and that a repair removes no other line.
+- That nothing waits for the broker's reports to be read, and the limit on reports of dropped readings. The compiler does check that the broker never uses the system's log, which would wait.
 - Stopping the helper, signals, the options, `connect`, and how `status` and `free` reach the broker.
 
-src/server.tests, src/waiting.tests, src/urgent.tests, src/operator.tests, src/crowd.tests and src/lobby.tests run the whole broker in simulated time, with a helper that's late, repeats itself, babbles, freezes or dies, a meter whose knob is turned, and a disk that fails. The scripts in test/ use real pipes and processes, and one runs a hundred scripts at once.
+src/server.tests, src/waiting.tests, src/urgent.tests, src/operator.tests, src/crowd.tests, src/suspended.tests, src/drops.tests and src/lobby.tests run the whole broker in simulated time, with a helper that's late, repeats itself, babbles, freezes or dies, a meter whose knob is turned, a broker that's suspended, and a disk that fails. The scripts in test/ use real pipes and processes, and one runs a hundred scripts at once.
 
 ## What's checked at run time
 That a script's line is only taken when it has no request open, that only a waiting request is taken out of the queue, and that a script is only answered when it's owed an answer, are checked on every call. If one failed, the broker would stop.
