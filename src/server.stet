@@ -159,6 +159,9 @@ fn Server.serve(edit self) {
   while tasks.yield_now() {
     invariant @knows_helper()
 
+    // This is a claim of every method, which takes a long search to prove here without it.
+    invariant @holder_answered_at == old @holder_answered_at or Connection.answer called
+
     @admit_visitors()
     @note_silence()
     was_busy = not @broker.is_free()
