@@ -7,11 +7,11 @@ Build it with `stet build`, which writes tmp/main. Then start the broker, here w
     cp tmp/main tmp/benchmeter && PATH=$PWD/tmp:$PATH && cd "$(mktemp -d)"
     benchmeter serve --pipes bench --log readings.jsonl --helper benchmeter -- simulate &
 
-Once it says that it's ready, a script can run `connect` wherever it would have run the helper:
+Once it says that it's ready, a script can run `connect` in place of the helper:
 
     printf 'MODE aca\nRANGE 2\nREAD\n' | benchmeter connect --pipes bench ecg
 
-Or it can make two named pipes in the broker's folder. It has to open NAME.in and then NAME.out, before it writes. The broker then removes their names. If `mkfifo` fails, the script must stop or take another name, since two scripts that open the same pipes get each other's answers. One that opens a pipe in a way that doesn't wait, such as `<>` or `O_NONBLOCK`, has to wait for the names to go before it writes.
+Or it can make two named pipes in the broker's folder. It has to open NAME.in and then NAME.out, before it writes. The broker then removes their names. If `mkfifo` fails, the script must stop or take another name. One that opens a pipe in a way that doesn't wait, such as `<>` or `O_NONBLOCK`, has to wait for the names to go before it writes.
 
     mkfifo bench/defib.in bench/defib.out && exec 3> bench/defib.in 4< bench/defib.out
     for line in "MODE ohms" BEGIN READ READ END; do echo "$line" >&3; read -r answer <&4; echo "$answer"; done
@@ -23,8 +23,6 @@ readings.jsonl now has a line for each reading, such as:
 
 Stop the broker with `kill $!`. It exits with 1 if it can't start, and with 2 for a wrong option.
 
-If its folder is removed, moved or replaced, the broker logs and hands on no later reading, sends its helper nothing more, and exits with 1. But a command that's already under way can still reach the meter, and change it under a new broker. **So stop the old broker before you start afresh.**
-
 | Option of `serve` | Default | What it sets |
 |-|-|-|
 | `--max-overtakes` | 3 | How many later requests, urgent or not, may go before a waiting one. With 0, it's first come, first served |
@@ -33,9 +31,9 @@ If its folder is removed, moved or replaced, the broker logs and hands on no lat
 | `--linger` | 20ms | How long after a reading to wait for a request that would save a switch |
 | `--trust` | 1s | How long after a reading to rely on the meter's settings. With 0s, both are sent before every `READ` |
 
-The broker can't see the meter's knob, or that it was switched off and on. So if `--trust` or longer has passed since the last reading when a `READ`'s turn comes, the helper has to confirm the script's mode and range again, even in a sequence. **A change that's made while the meter is kept busy goes unnoticed.** That's between readings that are closer together than `--trust`, and while a `READ`'s own settings and reading are under way.
+The broker can't see the meter's knob, or that it was switched off and on. So if `--trust` or longer has passed since the last reading when a `READ`'s turn comes, the helper has to confirm the script's mode and range again, even in a sequence.
 
-The meter also rests while the broker is suspended, or the computer is asleep. If the broker can't tell when an answer came, it counts the rest from the earliest moment that it could have. It can only miss a suspension that begins in the instant between choosing a command and writing it.
+The meter also rests while the broker is suspended, or the computer is asleep. If the broker can't tell when an answer came, it counts the rest from the earliest moment that it could have. If it's suspended between a `READ`'s own settings, both are sent again. [Limits](#limits) says which changes and suspensions it can miss.
 
 The broker reports on standard error, and passes on there what the helper writes to its own. It never waits for those reports to be read, and leaves out any that can't be written at once. It reports at most ten dropped readings singly in a second, and gives the number of the others in at most one line a second.
 
@@ -89,26 +87,49 @@ Each line gets one answer, in order. Any answer may be `ERROR` and a reason.
 | `WAIT 30s`, with a length of time as in the options, or `WAIT forever` | `OK` | Limits how long each later `READ` or `BEGIN` stays in the queue. A script starts with forever |
 | `URGENT on` or `URGENT off` | `OK` | Says whether each later `READ` or `BEGIN` is urgent. A script starts with off |
 
-A request that has been in the queue for its limit leaves it, and gets `ERROR the meter is busy`. If the meter is free just then, lingering ends and the next turn is first chosen as usual, so `WAIT 0s` means now or not at all. A limit gives no priority, and doesn't apply once the turn has come. A `BEGIN` that runs out counts as a sequence that was called off, so its script has to send `END`.
+A request that has been in the queue for its limit leaves it, and gets `ERROR the meter is busy`. If the meter is free just then, lingering ends and the next turn is first chosen as usual, so `WAIT 0s` means now or not at all. A limit gives no priority, and doesn't apply once the turn has come. A `BEGIN` that runs out counts as a sequence that was called off.
 
-A waiting script that has closed both its pipes, as a killed one has, leaves the queue within a second, and no reading is taken for it. One that's killed after its turn has come is still read for, just as a freed script's `READ` ends as usual. That reading is logged, and with a slow helper it may be taken seconds after the script has gone. A script that has closed only NAME.in still gets its answers.
+After a sequence is called off, its script's `READ`s and `BEGIN`s get an error until it sends `END`, which gets one too.
 
-The same goes for a script's pipes to and from `connect`, which exits with 1 if both are closed before the last answer. **A script counts as present for as long as any process has its pipes,** such as a child of it. So to stop a script, stop its children too.
+A waiting script that has closed both its pipes, as a killed one has, leaves the queue within a second unless the broker is held up, and no reading is taken for it. One that's killed after its turn has come is still read for, just as a freed script's `READ` ends as usual. That reading is logged, and with a slow helper it may be taken seconds after the script has gone. A script that has closed only NAME.in still gets its answers.
+
+The same goes for a script's pipes to and from `connect`, which exits with 1 if both are closed before the last answer.
 
 A helper for a real meter speaks the first four on its standard input and output. After a timeout or a nonsensical answer, the broker sends it `SYNC` with a new number, ignores all until that comes back, and sets the mode and range again. If it doesn't come back, the helper is stopped and started anew.
 
 The helper may print a reading more than once. The broker drops each repeat, and reports it on standard error. To tell a repeat from a new reading with the same text, it always has the helper answer something between a reading and the next `READ`, which is a `SYNC` if no setting is due.
 
-The broker still assumes this of a helper:
-- It answers its commands in order, and prints no answer twice but a reading.
-- It only repeats a reading before it answers any later command. A repeat that came after that could pass for the next reading.
-- Its `OK` is true, and it takes a new reading for each `READ`.
-- It passes each `MODE` and `RANGE` on to the meter, even if it believes that the meter has that setting already.
+## When something fails
+Only one broker may use a folder. If its folder is removed, moved or replaced, the broker logs and hands on no later reading, sends its helper nothing more, and exits with 1.
 
-## When the disk fails
 A reading that can't be logged is withheld, and its script gets an error. What the failed write left in the log could make a power cut lose the lines after it, so the broker cuts that off, and withholds all readings until it has. It tries at once, at each later reading, and when it stops. That needs no copy of the log. If another program has put its own lines in the log meanwhile, nothing is cut. The broker then adds a blank line of 4 KB to get past the damage, so the withheld reading's line may stay.
 
-**Only the broker that saw a write fail knows of the damage.** If it's killed before it has repaired the log, or it stops or fails to start while the disk is still failing, a power cut can lose the first 4 KB that the next broker adds. The same goes for what another program adds before the repair. So if a broker ends after a disk error, move its log away before you start the next.
+## Limits
+Everything else on this page, and in NOTES.md, holds within these limits.
+
+### The meter
+- **A change that's made to the meter while it's kept busy goes unnoticed.** That's between readings that are closer together than `--trust`, and while a `READ`'s own settings and reading are under way.
+- Between a `READ`'s own settings, a suspension of the broker only counts as a rest if it lasts for `--trust` and for at least 250 ms. There's always some pause between two commands, so with `--trust 0s` no `READ` would otherwise be sent. The broker can also miss a suspension that begins in the instant between choosing a command and writing it.
+- When a broker loses its folder, a command that's already under way can still reach the meter, and change it under a new broker. **So stop the old broker before you start afresh.** If the folder is moved away and back while the broker is suspended or held up, it may accept one more reading before it exits.
+
+### The helper
+- The broker assumes that the helper answers its commands in order, that its `OK` is true, and that it takes a new reading for each `READ`. It has to pass each `MODE` and `RANGE` on to the meter, even if it believes that the meter has that setting already.
+- The helper may print no answer twice but a reading, and that only before it answers any later command. A repeat that came after that could pass for the next reading.
+- Only control characters below U+0020, such as a tab, spoil a helper's line when they're inside it. DEL and U+0085 are passed on.
+- A helper's error is passed on unchanged, even if it reads like the broker's own `ERROR the meter is busy`.
+
+### Scripts
+- A script counts as present for as long as any process has its pipes, such as a child of it. **So to stop a script, stop its children too.**
+- A killed script that talks to `connect` through sockets, in place of pipes, is still read for. If its output is a socket or a terminal, `connect` can't tell that the script has gone until the next answer.
+- Two scripts that open the same pipes get each other's answers.
+- A byte order mark makes a script's first line an unknown command.
+- The broker sets no limit on the number of scripts, but each takes two open files. If they use up the system's hard limit, readings can't be logged, and are withheld until some leave.
+
+### The log
+- A slow disk holds up the whole broker, with no limit. Another program's lock on the log holds it up for up to 5 seconds, after which the reading is withheld, and stopping a helper does for up to a second. `status`, `free`, `ERROR the meter is busy` and a killed script's leaving all wait meanwhile.
+- Moving the log to another file system while the broker runs can lose readings, unless it's done under `flock`, as in `flock readings.jsonl mv readings.jsonl /mnt/archive/`. A move within one file system is safe, and a new log is then begun.
+- After a write to an append-only log is cut short, readings are withheld until the broker is restarted.
+- Only the broker that saw a write fail knows of the damage. If it's killed before it has repaired the log, or it stops or fails to start while the disk is still failing, a power cut can lose the first 4 KB that the next broker adds. The same goes for what another program adds before the repair. **So if a broker ends after a disk error, move its log away before you start the next.**
 
 ## What's proved
 Several of these rules share two gaps:
@@ -127,7 +148,7 @@ The rules are:
 - **No request in the queue is overtaken more often than `--max-overtakes` allows,** even by urgent ones. One that leaves the queue without its turn overtakes nobody, and the others keep their places and their counts. With nothing urgent in the queue, a request that needs no switch goes first, if the limit lets it. A whole sequence counts as one request, and the count starts when the broker reads the request. That it reads them in the order they came is only tested (src/turns.stet, src/broker.stet).
 - **The oldest urgent request goes first, if `--max-overtakes` lets it,** and no request that joins the queue later goes before it. The only ordinary requests that go before it are older ones that may not be overtaken again, but there can be any number of those. The broker doesn't choose to linger while an urgent request waits. That its turn then begins at once is only tested (src/turns.stet, src/server.stet).
 - **During a sequence, the helper is only sent that script's commands.** A sequence lasts until its script sends `END` or leaves, or it's called off. `END` only gets `OK` if the script still has the meter. Once it's called off, `READ`, `BEGIN` and that `END` get only errors (src/broker.stet).
-- **A request that's told the meter is busy never reaches the meter.** By then it's neither in the queue nor at the meter. No request is turned away before its script's limit on waiting has passed, and only that script's own `WAIT` changes the limit. That a script starts with no limit, and that a request does leave when its limit runs out, are only tested (src/broker.stet, src/server.stet).
+- **A request that the broker turns away because the meter is busy never reaches the meter.** By then it's neither in the queue nor at the meter. No request is turned away before its script's limit on waiting has passed, and only that script's own `WAIT` changes the limit. That a script starts with no limit, and that a request does leave when its limit runs out, are only tested (src/broker.stet, src/server.stet).
 - **A script whose sequence was freed, or whose `BEGIN` ran out, begins no reading until it has sent `END`,** which gets an error. It can only finish the reading that it had begun. If `free` succeeds, that script's sequence is called off, and no other. If it's refused, nothing changes. That it succeeds just when the script has a sequence under way is only tested (src/broker.stet, src/server.stet).
 - **Answering `status` changes nothing** in the queue, the meter, the scripts' connections or the times that limits are counted from. That connecting to the broker for it moves no time limit either, and what it prints, are only tested (src/server.stet).
 - **Other talk can't put off `--timeout` or `--max-idle`.** Only a new command to the helper restarts its timeout, and no line from another script restarts a sequence's idle time. When the broker checks either limit and it has run out, the broker acts on it (src/server.stet).
@@ -138,7 +159,7 @@ The rules are:
 - Pairing NAME.in with NAME.out, telling that a script has left, taking it out of the queue in time, and writing the rest of an answer that didn't fit in its pipe.
 - That a folder has only one broker.
 - That a change of range goes before a change of mode, and that the oldest ordinary request wins a tie.
-- That a logged line's time is right, and that it outlasts a crash or a power cut, even after disk errors. That the log recovers once the disk works, and that a repair removes no other line.
+- That a logged line's time is right, and that it outlasts a crash or a power cut, even after disk errors. That a log which isn't append-only recovers once the disk works, and that a repair removes no other line.
 - That nothing waits for the broker's reports to be read, and the limit on reports of dropped readings. The compiler does check that the broker never uses the system's log, which would wait.
 - Stopping the helper, signals, the options, `connect`, and how `status` and `free` reach the broker.
 
