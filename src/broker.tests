@@ -7,20 +7,20 @@ const bo = ScriptId(1)
 const cy = ScriptId(2)
 
 // A broker with three scripts and a simulated meter.
-type Workshop { broker: Broker, simulator: Simulator = Simulator.new() }
+type Harness { broker: Broker, simulator: Simulator = Simulator.new() }
 
-fn Workshop.new(max_overtakes: Size = 2) -> Workshop {
+fn Harness.new(max_overtakes: Size = 2) -> Harness {
   var broker = Broker.new(max_overtakes)
   for script in [ann, bo, cy] { broker.join(script) }
-  Workshop { broker }
+  Harness { broker }
 }
 
-fn Workshop.say(edit self, script: ScriptId, line: Str) -> Answer? {
+fn Harness.say(edit self, script: ScriptId, line: Str) -> Answer? {
   @broker.ask(script, protocol.parse_instruction(line))
 }
 
 // Runs the meter until nothing more can be done, and returns who was told what.
-fn Workshop.work(edit self) -> List<(ScriptId, Text)> {
+fn Harness.work(edit self) -> List<(ScriptId, Text)> {
   var told = List<(ScriptId, Text)>()
   loop {
     if @broker.start_turn() is some(script) { told.push((script, "begun")) }
@@ -33,89 +33,90 @@ fn Workshop.work(edit self) -> List<(ScriptId, Text)> {
 }
 
 test "each script reads under its own settings, and like settings go together" {
-  var shop = Workshop.new()
-  expect shop.say(ann, "MODE ohms") == :ok and shop.say(cy, "MODE ohms") == :ok
-  expect shop.say(bo, "RANGE 20") == :ok
-  for script in [ann, bo, cy] { expect shop.say(script, "READ") is none }
-  expect shop.work()
+  var harness = Harness.new()
+  expect harness.say(ann, "MODE ohms") == :ok and harness.say(cy, "MODE ohms") == :ok
+  expect harness.say(bo, "RANGE 20") == :ok
+  for script in [ann, bo, cy] { expect harness.say(script, "READ") is none }
+  expect harness.work()
     == [(ann, "0.142 ohms auto #1"), (cy, "0.142 ohms auto #2"), (bo, "4.998 dcv 20 #3")]
 }
 
 test "settings and SYNC are answered without the meter" {
-  var shop = Workshop.new()
-  expect shop.say(ann, "MODE acv") == :ok and shop.say(ann, "SYNC 9") == :synced("9")
-  expect shop.broker.start_turn() is none and shop.broker.next_command(has_rested: false) is none
+  var harness = Harness.new()
+  expect harness.say(ann, "MODE acv") == :ok and harness.say(ann, "SYNC 9") == :synced("9")
+  expect harness.broker.start_turn() is none
+    and harness.broker.next_command(has_rested: false) is none
 }
 
 test "a new script doesn't inherit the settings of the one before it" {
-  var shop = Workshop.new()
-  expect shop.say(ann, "MODE ohms") == :ok and shop.say(ann, "READ") is none
-  expect shop.work().size == 1
-  shop.broker.leave(ann)
+  var harness = Harness.new()
+  expect harness.say(ann, "MODE ohms") == :ok and harness.say(ann, "READ") is none
+  expect harness.work().size == 1
+  harness.broker.leave(ann)
 
   newcomer = ScriptId(3)
-  shop.broker.join(newcomer)
-  expect shop.say(newcomer, "READ") is none
-  expect shop.work() == [(newcomer, "4.998 dcv auto #2")]
+  harness.broker.join(newcomer)
+  expect harness.say(newcomer, "READ") is none
+  expect harness.work() == [(newcomer, "4.998 dcv auto #2")]
 }
 
 // Ann has begun a sequence, and Bo is waiting for a reading.
-fn during_sequence() -> Workshop {
-  var shop = Workshop.new()
-  expect shop.say(ann, "BEGIN") is none and shop.say(bo, "READ") is none
-  expect shop.work() == [(ann, "begun")]
-  shop
+fn during_sequence() -> Harness {
+  var harness = Harness.new()
+  expect harness.say(ann, "BEGIN") is none and harness.say(bo, "READ") is none
+  expect harness.work() == [(ann, "begun")]
+  harness
 }
 
 test "a sequence keeps the meter until END, even while it changes its settings" {
-  var shop = during_sequence()
-  expect shop.say(ann, "READ") is none and shop.work() == [(ann, "4.998 dcv auto #1")]
-  expect shop.say(ann, "MODE aca") == :ok
-  expect shop.say(ann, "READ") is none and shop.work() == [(ann, "0.087 aca auto #2")]
-  expect shop.say(ann, "END") == :ok and shop.work() == [(bo, "4.998 dcv auto #3")]
+  var harness = during_sequence()
+  expect harness.say(ann, "READ") is none and harness.work() == [(ann, "4.998 dcv auto #1")]
+  expect harness.say(ann, "MODE aca") == :ok
+  expect harness.say(ann, "READ") is none and harness.work() == [(ann, "0.087 aca auto #2")]
+  expect harness.say(ann, "END") == :ok and harness.work() == [(bo, "4.998 dcv auto #3")]
 }
 
 test "a misplaced BEGIN or END changes nothing" {
-  var shop = during_sequence()
-  expect shop.say(ann, "BEGIN") == :error("already in a sequence")
-  expect shop.say(cy, "END") == :error("not in a sequence")
-  expect shop.work() == []
+  var harness = during_sequence()
+  expect harness.say(ann, "BEGIN") == :error("already in a sequence")
+  expect harness.say(cy, "END") == :error("not in a sequence")
+  expect harness.work() == []
 }
 
 test "a script that leaves in a sequence frees the meter" {
-  var shop = during_sequence()
-  shop.broker.leave(ann)
-  expect shop.work() == [(bo, "4.998 dcv auto #1")]
+  var harness = during_sequence()
+  harness.broker.leave(ann)
+  expect harness.work() == [(bo, "4.998 dcv auto #1")]
 }
 
 test "a sequence that's called off gets only errors, up to and including its END" {
-  var shop = during_sequence()
-  shop.broker.call_off_sequence()
-  expect shop.work() == [(bo, "4.998 dcv auto #1")]
+  var harness = during_sequence()
+  harness.broker.call_off_sequence()
+  expect harness.work() == [(bo, "4.998 dcv auto #1")]
   for line in ["READ", "BEGIN", "READ", "END"] {
-    expect shop.say(ann, line) == :error("the sequence was called off")
+    expect harness.say(ann, line) == :error("the sequence was called off")
   }
 
-  expect shop.say(ann, "READ") is none and shop.work() == [(ann, "4.998 dcv auto #2")]
+  expect harness.say(ann, "READ") is none and harness.work() == [(ann, "4.998 dcv auto #2")]
 }
 
 test "a READ that leaves the queue never reaches the meter, and its script may ask again" {
-  var shop = during_sequence()
-  shop.broker.withdraw(bo)
-  expect shop.say(ann, "END") == :ok and shop.work() == []
-  expect shop.say(bo, "READ") is none and shop.work() == [(bo, "4.998 dcv auto #1")]
+  var harness = during_sequence()
+  harness.broker.withdraw(bo)
+  expect harness.say(ann, "END") == :ok and harness.work() == []
+  expect harness.say(bo, "READ") is none and harness.work() == [(bo, "4.998 dcv auto #1")]
 }
 
 test "a BEGIN that leaves the queue counts as a sequence that was called off" {
-  var shop = during_sequence()
-  expect shop.say(cy, "BEGIN") is none
-  shop.broker.withdraw(cy)
-  expect shop.say(ann, "END") == :ok and shop.work() == [(bo, "4.998 dcv auto #1")]
+  var harness = during_sequence()
+  expect harness.say(cy, "BEGIN") is none
+  harness.broker.withdraw(cy)
+  expect harness.say(ann, "END") == :ok and harness.work() == [(bo, "4.998 dcv auto #1")]
   for line in ["READ", "BEGIN", "END"] {
-    expect shop.say(cy, line) == :error("the sequence was called off")
+    expect harness.say(cy, line) == :error("the sequence was called off")
   }
 
-  expect shop.say(cy, "BEGIN") is none and shop.work() == [(cy, "begun")]
+  expect harness.say(cy, "BEGIN") is none and harness.work() == [(cy, "begun")]
 }
 
 // What a script has sent, kept from the spec's words alone. `asked_at` is the step at which it sent

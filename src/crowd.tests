@@ -1,13 +1,15 @@
 // Several scripts use the real broker at once, while the helper has every kind of trouble. The
 // rules are judged by what the scripts, the meter and the log saw, and not by the broker's state.
 import io
-import json
 import random
 import tasks
 import server/scenarios
 import ./logbook { Entry }
 import ./protocol { Mode, Range, Settings }
-import ./workshop { Rig, RigState, Script, Trouble, drops_reported, is_just_after, with_broker }
+import ./workshop {
+  Rig, RigState, Script, Trouble, busy, called_off, drops_reported, is_just_after, logged,
+  readings_logged, with_broker,
+}
 
 with Rig = RigState.new()
 
@@ -105,10 +107,6 @@ fn Tester.read(edit self, in_sequence: Bool) {
     reading: value,
     in_sequence,
   }
-}
-
-fn logged() -> List<Entry> {
-  io.read_text("readings").lines().map(line => json.decode<Entry>(line))
 }
 
 const harmful_troubles: List<Trouble> = [
@@ -286,9 +284,6 @@ test "whatever is done to a resting meter is undone, and a busy one is sent no n
   })
 }
 
-const busy = "ERROR the meter is busy"
-const called_off = "ERROR the sequence was called off"
-
 // A script that limits its waits, and notes the readings that it gets.
 type Hurrier {
   script: Script,
@@ -373,7 +368,7 @@ test "scripts that give up, and an operator who frees them, cause no stray readi
     // The meter took, and the log has, just the readings that the scripts got.
     _ = tasks.sleep(1m)
     expect hurriers.flat_map(hurrier => hurrier.readings).sorted() == Rig.readings().sorted()
-    expect logged().map(entry => entry.reading) == Rig.readings()
+    expect readings_logged() == Rig.readings()
 
     // No sequence that was freed passed for a whole one.
     for (index, at) in meddler.freed {

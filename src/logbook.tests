@@ -3,6 +3,7 @@ import sim
 import system { FakeDisk, FakeLog }
 import ./protocol { Settings }
 import ./turns { Request, ScriptId }
+import ./workshop { readings_logged }
 
 with Fs, Disk, FileInfo, FileControl = FakeDisk.new(), Log = FakeLog.new()
 
@@ -10,10 +11,6 @@ const request = Request { script: ScriptId(3), settings: Settings { mode: :aca, 
 
 fn Logbook.take_reading(edit self, value: Str) -> Answer {
   @record(Outcome { request, result: :reading(value) }, "ecg", false)
-}
-
-fn logged() -> List<Entry> {
-  io.read_text("log").lines().map(line => json.decode<Entry>(line))
 }
 
 test "a reading is logged with its script and settings, and outlasts a power cut" {
@@ -32,7 +29,7 @@ test "a later run adds to the log" {
     _ = logbook.take_reading(value)
   }
 
-  expect logged().map(entry => entry.reading) == ["1", "2"]
+  expect readings_logged("log") == ["1", "2"]
 }
 
 test "a reading that can't be logged is withheld, and the log recovers" {
@@ -41,7 +38,7 @@ test "a reading that can't be logged is withheld, and the log recovers" {
   expect logbook.take_reading("1") == :error("the reading couldn't be logged")
   Fs.free_bytes = 1 << 20
   expect logbook.take_reading("2") == :reading("2")
-  expect logged().map(entry => entry.reading) == ["2"]
+  expect readings_logged("log") == ["2"]
 }
 
 test "a failure becomes an error, and isn't logged as a reading" {
@@ -50,7 +47,7 @@ test "a failure becomes an error, and isn't logged as a reading" {
     == :error("fuse")
   expect logbook.record(Outcome { request, result: :fault(:timed_out) }, "ecg", false)
     == :error("the meter didn't answer in time")
-  expect logged().is_empty()
+  expect readings_logged("log").is_empty()
 }
 
 test "whatever the disk does, every reading that's handed on is in the log" {
@@ -76,7 +73,7 @@ test "a line that can't be synced or taken back doesn't cost later ones in a pow
   for value in ["2", "3"] { expect logbook.take_reading(value) == :reading(value) }
   Disk.restart(each(0..10))
   expect io.read("log").contains(`"reading":"2"`)
-  expect logged().map(entry => entry.reading) == ["2", "3"]
+  expect readings_logged("log") == ["2", "3"]
 }
 
 test "readings are withheld until the log is repaired, and that leaves no trace" {
@@ -90,7 +87,7 @@ test "readings are withheld until the log is repaired, and that leaves no trace"
   if each(false, true) { Fs.drop_cache() }
   expect logbook.take_reading("3") == :reading("3")
   Disk.restart(each(0..10))
-  expect logged().map(entry => entry.reading) == ["3"]
+  expect readings_logged("log") == ["3"]
 }
 
 test "a repair spares a log that has taken the damaged one's place" {

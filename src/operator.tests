@@ -1,12 +1,12 @@
 // The operator's commands, through the whole broker.
 import io
 import tasks
-import server/scenarios { run_command }
-import ./workshop { Rig, RigState, Script, is_just_after, scripts_logged, with_broker }
+import server/scenarios
+import ./workshop {
+  Rig, RigState, Script, busy, called_off, is_just_after, scripts_logged, timed_out, with_broker,
+}
 
 with Rig = RigState.new()
-
-const called_off = "ERROR the sequence was called off"
 
 test "status lists who has the meter, then those waiting, then the rest" with scenarios {
   with_broker("", _ => {
@@ -91,10 +91,10 @@ test "looking again and again moves no time limit, and works while the helper is
     }
 
     expect b.hear() == match limit {
-      :helper => "ERROR the meter didn't answer in time"
+      :helper => timed_out
       :idle => "READING 0.142 ohms auto #1"
       :linger => "READING 0.142 ohms auto #2"
-      :wait => "ERROR the meter is busy"
+      :wait => busy
     }
 
     expect is_just_after(start, if limit is :wait { 2s } else { 3s })
@@ -165,7 +165,7 @@ test "a script that's freed while the helper is stuck stays called off after its
     a.say("READ")
     var operator = Script.operator()
     expect operator.ask("FREE 1") == "OK"
-    expect a.hear() == "ERROR the meter didn't answer in time" and a.ask("END") == called_off
+    expect a.hear() == timed_out and a.ask("END") == called_off
   })
 }
 

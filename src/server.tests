@@ -1,16 +1,15 @@
 import io
-import json
 import net
 import sim
 import tasks
 import server/scenarios { main_host, power_loss, start_command }
-import ./logbook { Entry }
 import ./protocol { Settings }
-import ./workshop { Rig, RigState, Script, is_just_after, with_broker }
+import ./workshop {
+  Rig, RigState, Script, called_off, is_just_after, logged, readings_logged, scripts_logged,
+  timed_out, with_broker,
+}
 
 with Rig = RigState.new()
-
-const timed_out = "ERROR the meter didn't answer in time"
 
 test "a helper that's killed while nothing is waiting doesn't take the settings with it"
     with scenarios {
@@ -101,8 +100,6 @@ fn Script.chatter(edit self) {
     }
   }
 }
-
-const called_off = "ERROR the sequence was called off"
 
 test "nothing that another script sends keeps a stalled sequence going" with scenarios {
   with_broker("--max-idle 10s", _ => {
@@ -416,13 +413,6 @@ test "neither a slow reading nor a slow change of range counts as a rest" with s
   })
 }
 
-fn logged() -> List<Text> {
-  io.read_text("readings").lines().map(line => {
-    entry = json.decode<Entry>(line)
-    "{entry.script} {entry.reading}"
-  })
-}
-
 test "a reading that's printed twice doesn't answer the script that's waiting" with scenarios {
   with_broker("", broker => {
     var ecg = Script.connect("ecg"), defib = Script.connect("defib")
@@ -433,7 +423,7 @@ test "a reading that's printed twice doesn't answer the script that's waiting" w
     ecg.say("READ")
     _ = tasks.sleep(5ms)
     expect defib.ask("READ") == "READING 0.450" and ecg.hear() == "READING 0.087"
-    expect logged() == ["ecg 0.087", "defib 0.450"]
+    expect scripts_logged() == "ecg defib" and readings_logged() == ["0.087", "0.450"]
     expect broker.stderr().count("dropped a reading") == 1
   })
 }
@@ -446,7 +436,8 @@ test "two true readings may have the same text" with scenarios {
       expect ecg.ask("READ") == "READING 0.087"
     }
 
-    expect logged() == ["ecg 0.087", "ecg 0.087"] and not broker.stderr().contains("dropped")
+    expect scripts_logged() == "ecg ecg" and readings_logged() == ["0.087", "0.087"]
+    expect not broker.stderr().contains("dropped")
   })
 }
 
@@ -478,6 +469,6 @@ test "a broker that's stopped repairs the log first, so the next one's readings 
     var defib = Script.connect("defib")
     expect defib.ask("READ") == "READING 4.998 dcv auto #1"
     power_loss()
-    expect logged() == ["defib 4.998 dcv auto #1"]
+    expect scripts_logged() == "defib" and readings_logged() == ["4.998 dcv auto #1"]
   })
 }

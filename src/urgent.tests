@@ -2,12 +2,11 @@
 import io
 import tasks
 import server/scenarios
-import ./workshop { Rig, RigState, Script, is_just_after, scripts_logged, with_broker }
+import ./workshop {
+  Rig, RigState, Script, busy, called_off, is_just_after, scripts_logged, with_broker,
+}
 
 with Rig = RigState.new()
-
-const busy = "ERROR the meter is busy"
-const called_off = "ERROR the sequence was called off"
 
 // Script a is in a sequence and has had a reading in aca, and b is waiting for one in aca too.
 fn behind_a_sequence() -> (Script, Script) {

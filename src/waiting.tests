@@ -3,12 +3,11 @@ import io
 import net
 import tasks
 import server/scenarios
-import ./workshop { Rig, RigState, Script, is_just_after, scripts_logged, with_broker }
+import ./workshop {
+  Rig, RigState, Script, busy, called_off, is_just_after, scripts_logged, with_broker,
+}
 
 with Rig = RigState.new()
-
-const busy = "ERROR the meter is busy"
-const called_off = "ERROR the sequence was called off"
 
 test "a READ that runs out never reaches the meter, and one whose turn has come has no limit"
     with scenarios {

@@ -14,6 +14,10 @@ import ./main
 import ./protocol { Answer, Settings }
 import ./simulator { Simulator }
 
+pub const busy = "ERROR the meter is busy"
+pub const called_off = "ERROR the sequence was called off"
+pub const timed_out = "ERROR the meter didn't answer in time"
+
 // What the helper does when it gets a command, in place of answering at once.
 pub type Trouble =
   | late(Duration)
@@ -239,7 +243,13 @@ pub fn drops_reported(reports: Str) -> Int {
   })
 }
 
+pub fn logged(log: Path = "readings") -> List<Entry> {
+  io.read_text(log).lines().map(line => json.decode<Entry>(line))
+}
+
 // The scripts whose readings are in the log, in order.
-pub fn scripts_logged() -> Text {
-  io.read_text("readings").lines().map(line => json.decode<Entry>(line).script).join(" ")
+pub fn scripts_logged() -> Text { logged().map(entry => entry.script).join(" ") }
+
+pub fn readings_logged(log: Path = "readings") -> List<Text> {
+  logged(log).map(entry => entry.reading)
 }
