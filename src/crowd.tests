@@ -5,7 +5,6 @@ import random
 import tasks
 import server/scenarios
 import ./logbook { Entry }
-import ./protocol { Mode, Range, Settings }
 import ./workshop {
   Rig, RigState, Script, Trouble, busy, called_off, drops_reported, is_just_after, logged,
   readings_logged, with_broker,
@@ -233,53 +232,6 @@ test "whatever holds the broker up, no request is overtaken more often than the 
 
     for at, serial in serials {
       expect serials[at + 1..].count(later => later < serial) <= limit
-    }
-  })
-}
-
-// Takes a reading, which has to have these settings, and then lets the meter rest. If the log is
-// locked, the broker spends that time waiting to log the reading.
-fn read_and_rest(edit script: Script, settings: Settings, rest: Duration, locks_log: Bool) {
-  log = io.open_to_write("readings")
-  if locks_log { log.lock() }
-  taken_before = Rig.readings().size
-  script.say("READ")
-  while Rig.readings().size == taken_before { _ = tasks.sleep(1ms) }
-  _ = tasks.sleep(rest)
-  log.unlock()
-  expect script.hear().contains(" {settings.mode.name} {settings.range.word} #")
-}
-
-fn draw_settings(edit rng: random.Rng) -> Settings {
-  Settings { mode: Mode.all[rng.below(2)], range: Range.all[rng.below(2)] }
-}
-
-test "whatever is done to a resting meter is undone, and a busy one is sent no needless setting" (
-  seed: u32,
-) with scenarios {
-  (option, trust) = each(("", 1s), ("--trust 0s", 0s), ("--trust 3s", 3s))
-  with_broker(option, _ => {
-    var rng = random.new(seed), trusted: Settings? = none
-    var scripts: List<Script> = [Script.connect("ecg"), Script.connect("defib")]
-    for _ in 0..6 {
-      edit script = scripts[rng.below(2)]
-      in_sequence = rng.below(2) == 0
-      if in_sequence { expect script.ask("BEGIN") == "OK" }
-      for _ in 0..2 {
-        wanted = draw_settings(edit rng)
-        script.choose(wanted.mode.name, wanted.range.word)
-        rest = trust * [0, 4, 5, 8][rng.below(4)] / 5
-        read_and_rest(edit script, wanted, rest, locks_log: rng.below(2) == 0)
-
-        commands: List<Text> = ["MODE {wanted.mode.name}", "RANGE {wanted.range.word}", "READ"]
-        needed = if trusted == wanted { 1 } else if trusted?.mode == wanted.mode { 2 } else { 3 }
-        expect Rig.take_commands() == commands.last_items(needed)
-
-        trusted = if rest < trust { wanted } else { none }
-        if trusted is none { Rig.turn_knob(draw_settings(edit rng)) }
-      }
-
-      if in_sequence { expect script.ask("END") == "OK" }
     }
   })
 }

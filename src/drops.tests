@@ -1,10 +1,57 @@
-// How the whole broker reports the readings that it drops.
+// How the whole broker drops late and repeated readings, and reports them.
+import io
 import random
 import tasks
 import server/scenarios { HostProcess }
-import ./workshop { Rig, RigState, Script, drops_reported, with_broker }
+import ./workshop {
+  Rig, RigState, Script, drops_reported, is_just_after, readings_logged, scripts_logged, timed_out,
+  with_broker,
+}
 
 with Rig = RigState.new()
+
+test "a late reading is dropped, and the script that was waiting gets its own" with scenarios {
+  with_broker("", broker => {
+    var ecg = Script.connect("ecg"), defib = Script.connect("defib")
+    Rig.plan("READ", :late(7s))
+    start = Clock.monotonic()
+    ecg.say("READ")
+    _ = tasks.sleep(1s)
+    defib.say("READ")
+    expect ecg.hear() == timed_out and is_just_after(start, 5s)
+    expect defib.hear() == "READING 4.998 dcv auto #2" and is_just_after(start, 7s)
+    expect ecg.hear() == "nothing"
+    expect broker.stderr().contains("dropped a reading") and not io.read("readings").contains("#1")
+  })
+}
+
+test "a reading that's printed twice doesn't answer the script that's waiting" with scenarios {
+  with_broker("", broker => {
+    var ecg = Script.connect("ecg"), defib = Script.connect("defib")
+    ecg.choose("aca", "2")
+    defib.choose(each("aca", "ohms"), "2")
+    Rig.plan("READ", :prints(["READING 0.087", "READING 0.087"]))
+    Rig.plan("READ", :prints(["READING 0.450"]))
+    ecg.say("READ")
+    _ = tasks.sleep(5ms)
+    expect defib.ask("READ") == "READING 0.450" and ecg.hear() == "READING 0.087"
+    expect scripts_logged() == "ecg defib" and readings_logged() == ["0.087", "0.450"]
+    expect broker.stderr().count("dropped a reading") == 1
+  })
+}
+
+test "two true readings may have the same text" with scenarios {
+  with_broker("", broker => {
+    var ecg = Script.connect("ecg")
+    for _ in 0..2 {
+      Rig.plan("READ", :prints(["READING 0.087"]))
+      expect ecg.ask("READ") == "READING 0.087"
+    }
+
+    expect scripts_logged() == "ecg ecg" and readings_logged() == ["0.087", "0.087"]
+    expect not broker.stderr().contains("dropped")
+  })
+}
 
 const blur = 5ms
 

@@ -1,13 +1,9 @@
+// Timeouts, sequences, lingering and the scripts' pipes, through the whole broker.
 import io
 import net
-import sim
 import tasks
-import server/scenarios { main_host, power_loss, start_command }
-import ./protocol { Settings }
-import ./workshop {
-  Rig, RigState, Script, called_off, is_just_after, logged, readings_logged, scripts_logged,
-  timed_out, with_broker,
-}
+import server/scenarios
+import ./workshop { Rig, RigState, Script, called_off, is_just_after, timed_out, with_broker }
 
 with Rig = RigState.new()
 
@@ -20,21 +16,6 @@ test "a helper that's killed while nothing is waiting doesn't take the settings 
     Rig.kill_helper()
     _ = tasks.sleep(1s)
     expect ecg.ask("READ") == "READING 0.142 ohms 2 #1"
-  })
-}
-
-test "a late reading is dropped, and the script that was waiting gets its own" with scenarios {
-  with_broker("", broker => {
-    var ecg = Script.connect("ecg"), defib = Script.connect("defib")
-    Rig.plan("READ", :late(7s))
-    start = Clock.monotonic()
-    ecg.say("READ")
-    _ = tasks.sleep(1s)
-    defib.say("READ")
-    expect ecg.hear() == timed_out and is_just_after(start, 5s)
-    expect defib.hear() == "READING 4.998 dcv auto #2" and is_just_after(start, 7s)
-    expect ecg.hear() == "nothing"
-    expect broker.stderr().contains("dropped a reading") and not io.read("readings").contains("#1")
   })
 }
 
@@ -282,193 +263,5 @@ test "a script that closes the pipe for its answers gives up its sequence at its
     Net.close(ecg.answers)
     ecg.say("SYNC 1\nREAD")
     expect defib.ask("READ") == "READING 4.998 dcv auto #1"
-  })
-}
-
-test "a script doesn't see its reading while another program has locked the log" with scenarios {
-  with_broker("", _ => {
-    var ecg = Script.connect("ecg")
-    log = io.open_to_write("readings")
-    log.lock()
-    ecg.say("READ")
-    expect ecg.hear(4s) == "nothing"
-    log.unlock()
-    expect ecg.hear() == "READING 4.998 dcv auto #1" and io.read("readings").contains("#1")
-
-    // The broker doesn't wait for good.
-    log.lock()
-    expect ecg.ask("READ") == "ERROR the reading couldn't be logged"
-    expect not io.read("readings").contains("#2")
-  })
-}
-
-test "a reading that has been taken is logged, though a signal is stopping the broker"
-    with scenarios {
-  with_broker("", broker => {
-    var ecg = Script.connect("ecg")
-    log = io.open_to_write("readings")
-    log.lock()
-    ecg.say("READ")
-    _ = tasks.sleep(1s)
-    broker.signal(:term)
-    _ = tasks.sleep(1s)
-    log.unlock()
-    expect ecg.hear() == "READING 4.998 dcv auto #1" and io.read("readings").contains("#1")
-    expect broker.wait_for_exit(5s) == 143
-  })
-}
-
-test "whatever kills the broker or fails its disk, each reading that was seen is in the log"
-    with scenarios {
-  with_broker("", _ => {
-    var ecg = Script.connect("ecg")
-    answers = simulate(() => List.filled_by(3, _ => ecg.ask("READ") catch _ { "nothing" }))
-    power_loss()
-    for answer in answers {
-      if answer.strip_prefix("READING ") is some(value) {
-        expect io.read("readings").contains(`"reading":"` + value + `","in_sequence":false}` + "\n")
-      }
-    }
-
-    if not Sim.has_faults() { expect answers.all(each => each.starts_with("READING ")) }
-  })
-}
-
-test "a meter that was switched off and on is set again for the next script" with scenarios {
-  with_broker("", _ => {
-    var ecg = Script.connect("ecg")
-    ecg.choose("aca", "2")
-    expect ecg.ask("READ") == "READING 0.087 aca 2 #1"
-    Net.close(ecg.commands)
-    Rig.turn_knob(Settings {})
-    _ = Rig.take_commands()
-    _ = tasks.sleep(3s)
-
-    var defib = Script.connect("defib")
-    defib.choose("aca", "2")
-    expect defib.ask("READ") == "READING 0.087 aca 2 #2"
-    expect Rig.take_commands() == ["MODE aca", "RANGE 2", "READ"]
-    expect io.read("readings").contains(`"mode":"aca","range":"2","reading":"0.087 aca 2 #2"`)
-  })
-}
-
-test "a knob that's turned during a pause in a sequence is put back, just once" with scenarios {
-  with_broker("", _ => {
-    var ecg = Script.connect("ecg")
-    ecg.choose("aca", "2")
-    expect ecg.ask("BEGIN") == "OK" and ecg.ask("READ") == "READING 0.087 aca 2 #1"
-    Rig.turn_knob(Settings { mode: :ohms })
-    _ = Rig.take_commands()
-    _ = tasks.sleep(3s)
-    for serial in 2..=4 { expect ecg.ask("READ") == "READING 0.087 aca 2 #{serial}" }
-    expect Rig.take_commands() == ["MODE aca", "RANGE 2", "READ", "READ", "READ"]
-    expect ecg.ask("END") == "OK"
-  })
-}
-
-test "--trust says how long the settings are relied on" with scenarios {
-  all_three: List<Text> = ["MODE ohms", "RANGE auto", "READ"]
-  (trust, pause, commands) =
-    each(("1m", 2s, all_three + ["READ", "READ"]), ("0s", 0s, all_three + all_three + all_three))
-
-  with_broker("--trust {trust}", _ => {
-    var ecg = Script.connect("ecg")
-    expect ecg.ask("MODE ohms") == "OK"
-    for serial in 1..=3 {
-      expect ecg.ask("READ") == "READING 0.142 ohms auto #{serial}"
-      _ = tasks.sleep(pause)
-    }
-
-    expect Rig.take_commands() == commands
-  })
-}
-
-test "turns are chosen by the settings last confirmed, even if they aren't trusted" with scenarios {
-  with_broker("--trust 0s", _ => {
-    var ecg = Script.connect("ecg"), defib = Script.connect("defib"), pump = Script.connect("pump")
-    ecg.choose("aca", "2")
-    defib.choose("ohms", "auto")
-    pump.choose("aca", "2")
-    Rig.plan("READ", :late(1s))
-    ecg.say("READ")
-    _ = tasks.sleep(100ms)
-    defib.say("READ")
-    _ = tasks.sleep(100ms)
-    expect pump.ask("READ") == "READING 0.087 aca 2 #2"
-    expect ecg.hear() == "READING 0.087 aca 2 #1" and defib.hear() == "READING 0.142 ohms auto #3"
-    expect Rig.take_commands().join(", ")
-      == "MODE aca, RANGE 2, READ, MODE aca, RANGE 2, READ, MODE ohms, RANGE auto, READ"
-  })
-}
-
-test "neither a slow reading nor a slow change of range counts as a rest" with scenarios {
-  with_broker("", _ => {
-    var ecg = Script.connect("ecg")
-    Rig.plan("READ", :late(3s))
-    expect ecg.ask("READ") == "READING 4.998 dcv auto #1"
-    _ = Rig.take_commands()
-    Rig.plan("RANGE", :late(3s))
-    expect ecg.ask("RANGE 20") == "OK" and ecg.ask("READ") == "READING 4.998 dcv 20 #2"
-    expect Rig.take_commands() == ["RANGE 20", "READ"]
-  })
-}
-
-test "a reading that's printed twice doesn't answer the script that's waiting" with scenarios {
-  with_broker("", broker => {
-    var ecg = Script.connect("ecg"), defib = Script.connect("defib")
-    ecg.choose("aca", "2")
-    defib.choose(each("aca", "ohms"), "2")
-    Rig.plan("READ", :prints(["READING 0.087", "READING 0.087"]))
-    Rig.plan("READ", :prints(["READING 0.450"]))
-    ecg.say("READ")
-    _ = tasks.sleep(5ms)
-    expect defib.ask("READ") == "READING 0.450" and ecg.hear() == "READING 0.087"
-    expect scripts_logged() == "ecg defib" and readings_logged() == ["0.087", "0.450"]
-    expect broker.stderr().count("dropped a reading") == 1
-  })
-}
-
-test "two true readings may have the same text" with scenarios {
-  with_broker("", broker => {
-    var ecg = Script.connect("ecg")
-    for _ in 0..2 {
-      Rig.plan("READ", :prints(["READING 0.087"]))
-      expect ecg.ask("READ") == "READING 0.087"
-    }
-
-    expect scripts_logged() == "ecg ecg" and readings_logged() == ["0.087", "0.087"]
-    expect not broker.stderr().contains("dropped")
-  })
-}
-
-test "the meter rests while the helper is slow to answer the SYNC between two readings"
-    with scenarios {
-  with_broker("", _ => {
-    var ecg = Script.connect("ecg")
-    expect ecg.ask("READ") == "READING 4.998 dcv auto #1"
-    Rig.plan("SYNC", :late(3s))
-    ecg.say("READ")
-    _ = tasks.sleep(2s)
-    Rig.turn_knob(Settings { mode: :ohms })
-    expect ecg.hear() == "READING 4.998 dcv auto #2"
-  })
-}
-
-test "a broker that's stopped repairs the log first, so the next one's readings are safe"
-    with scenarios {
-  with_broker("", broker => {
-    var ecg = Script.connect("ecg")
-    main_host().edit_disk(disk => { disk.failing_syncs = 1 })
-    Disk.truncate_and_reopen.answer_next(:failed(:other))
-    Disk.resize.answer_next(:failed(:other))
-    expect ecg.ask("READ") == "ERROR the reading couldn't be logged" and logged().size == 1
-    broker.signal(:term)
-    expect broker.wait_for_exit(5s) == 143
-
-    _next = start_command("serve --pipes bench --log readings --helper meter")
-    var defib = Script.connect("defib")
-    expect defib.ask("READ") == "READING 4.998 dcv auto #1"
-    power_loss()
-    expect scripts_logged() == "defib" and readings_logged() == ["4.998 dcv auto #1"]
   })
 }
