@@ -13,6 +13,7 @@ from subprocess import PIPE
 
 PROGRAM = os.environ["PROGRAM"]
 SIMULATOR = [PROGRAM, "simulate", "--switch-time", "0s", "--read-time", "0s"]
+FAKE_HELPER = os.path.join(os.path.dirname(os.path.abspath(__file__)), "fake_helper.sh")
 
 
 def run_all(cases):
@@ -39,16 +40,34 @@ def eventually(condition):
         time.sleep(0.02)
 
 
-class Broker:
-    """A broker in a folder of its own. It and its scripts are killed after the block, or a minute."""
+class Script:
+    """A script that makes its own pipes."""
 
-    def __init__(self, helper=SIMULATOR, stderr=None):
-        self.home = tempfile.mkdtemp(dir=".")
+    def __init__(self, broker, name):
+        os.mkfifo(f"{broker.pipes}/{name}.in")
+        os.mkfifo(f"{broker.pipes}/{name}.out")
+        self.commands = open(f"{broker.pipes}/{name}.in", "wb", buffering=0)
+        self.answers = open(f"{broker.pipes}/{name}.out")
+
+    def ask(self, line):
+        self.commands.write(f"{line}\n".encode())
+        return self.answers.readline().rstrip("\n")
+
+
+class Broker:
+    """A broker that runs in a folder of its own.
+
+    It and its scripts are killed after the block, or after `lifetime` seconds.
+    """
+
+    def __init__(self, helper=SIMULATOR, stderr=None, options=(), lifetime=60):
+        self.home = tempfile.mkdtemp(dir=os.getcwd())
         self.pipes, self.log = f"{self.home}/bench", f"{self.home}/readings"
-        options = ["--pipes", self.pipes, "--log", self.log, "--helper", helper[0], "--"]
-        self.process = subprocess.Popen([PROGRAM, "serve", *options, *helper[1:]], stderr=stderr)
+        command = [PROGRAM, "serve", "--pipes", self.pipes, "--log", self.log, *options]
+        command += ["--helper", helper[0], "--", *helper[1:]]
+        self.process = subprocess.Popen(command, cwd=self.home, stderr=stderr)
         self.started = [self.process]
-        self.watchdog = threading.Timer(60, self.kill)
+        self.watchdog = threading.Timer(lifetime, self.kill)
 
     def __enter__(self):
         self.watchdog.start()
@@ -74,7 +93,10 @@ class Broker:
         status = subprocess.check_output([PROGRAM, "status", "--pipes", self.pipes], text=True)
         return [line.split()[1] for line in status.splitlines()]
 
+    def entries(self):
+        with open(self.log) as log:
+            return [json.loads(line) for line in log]
+
     def logged(self):
         """The names of the scripts whose readings are in the log, without their process ids."""
-        with open(self.log) as log:
-            return [json.loads(line)["script"].split("-")[0] for line in log]
+        return [entry["script"].split("-")[0] for entry in self.entries()]

@@ -1,5 +1,7 @@
 # Shared by the shell tests. $PROGRAM is the built program, and each test starts in an empty folder.
 
+fake_helper=$(dirname "$0")/fake_helper.sh
+
 fail() {
   echo "$*"
   cat broker.err
@@ -14,6 +16,8 @@ eventually() {
   done
   fail "never came true: $*"
 }
+
+is_gone() { ! kill -0 "$1" 2> /dev/null; }
 
 # Starts the broker with these arguments, and sets $broker to its process id.
 start_broker() {

@@ -1,36 +1,21 @@
 #!/usr/bin/env python3
 """Many scripts use the broker at once, while some readings are late and two scripts misbehave."""
-import json
-import os
 import random
-import subprocess
-import sys
 import threading
 from concurrent.futures import ThreadPoolExecutor
 
-PROGRAM = os.environ["PROGRAM"]
+from common import SIMULATOR, Broker, Script
+
 SCRIPTS = 100
 ROUNDS = 10
 LATE_EVERY = 400
 TIMED_OUT = "ERROR the meter didn't answer in time"
 
 
-class Script:
-    def __init__(self, name):
-        os.mkfifo(f"bench/{name}.in")
-        os.mkfifo(f"bench/{name}.out")
-        self.commands = open(f"bench/{name}.in", "wb", buffering=0)
-        self.answers = open(f"bench/{name}.out")
-
-    def ask(self, line):
-        self.commands.write(f"{line}\n".encode())
-        return self.answers.readline().rstrip("\n")
-
-
-def measure(number):
+def measure(broker, number):
     """Returns the log entries that this script's readings should have, and its timeouts."""
     name, rng = f"script{number}", random.Random(number)
-    script, entries, timeouts = Script(name), [], 0
+    script, entries, timeouts = Script(broker, name), [], 0
     for _ in range(ROUNDS):
         mode, scale = rng.choice(["dcv", "aca", "ohms"]), rng.choice(["auto", "2", "200"])
         assert script.ask(f"MODE {mode}") == "OK" and script.ask(f"RANGE {scale}") == "OK"
@@ -67,30 +52,17 @@ def flood(script, line):
         pass
 
 
-broker = subprocess.Popen(
-    [PROGRAM, "serve", "--pipes", "bench", "--log", "readings", "--timeout", "2s", "--linger", "1ms"]
-    + ["--helper", PROGRAM, "--", "simulate", "--switch-time", "0s", "--read-time", "0s"]
-    + ["--late-every", str(LATE_EVERY), "--late-by", "2500ms"],
-    stderr=subprocess.PIPE,
-)
-watchdog = threading.Timer(120, broker.kill)
-watchdog.start()
-try:
-    assert b"ready" in broker.stderr.readline()
+helper = SIMULATOR + ["--late-every", str(LATE_EVERY), "--late-by", "2500ms"]
+with Broker(helper, options=["--timeout", "2s", "--linger", "1ms"], lifetime=120) as broker:
     for name, line in [("deaf", b"SYNC 1\n"), ("endless", b"x")]:
-        threading.Thread(target=flood, args=(Script(name), line), daemon=True).start()
+        threading.Thread(target=flood, args=(Script(broker, name), line), daemon=True).start()
     with ThreadPoolExecutor(SCRIPTS) as pool:
-        results = list(pool.map(measure, range(SCRIPTS)))
-finally:
-    watchdog.cancel()
-    broker.terminate()
-    sys.stderr.buffer.write(broker.communicate()[1])
+        results = list(pool.map(lambda number: measure(broker, number), range(SCRIPTS)))
 
 received = [entry for entries, _ in results for entry in entries]
 timeouts = sum(count for _, count in results)
 fields = ["script", "mode", "range", "reading", "in_sequence"]
-with open("readings") as log:
-    logged = [tuple(json.loads(line)[field] for field in fields) for line in log]
+logged = [tuple(entry[field] for field in fields) for entry in broker.entries()]
 
 assert sorted(logged) == sorted(received), "the log differs from what the scripts received"
 assert len({entry[3] for entry in received}) == len(received), "a reading went to two scripts"

@@ -3,8 +3,6 @@
 set -eu
 . "$(dirname "$0")/common.sh"
 
-is_gone() { ! kill -0 "$1" 2> /dev/null; }
-
 # The third reading comes while the next script is waiting, and is dropped.
 start_broker --helper "$PROGRAM" --timeout 2s -- simulate --switch-time 0s --late-every 3 --late-by 3s
 connect ecg 3
@@ -30,17 +28,10 @@ expect_second_broker_refused
 stop_broker
 
 # This helper's reading is its process id. The file `trouble` says what it does first at a READ.
-cat > helper <<'END'
-#!/bin/sh
-while read -r line; do
-  case $line in
-    SYNC*) echo "$line" ;;
-    READ) echo $$ > helper.pid; . ./trouble; echo "READING $$" ;;
-    *) echo OK ;;
-  esac
-done
-END
+# It's a program of its own, so that it can go missing.
+{ echo "#!/bin/sh"; cat "$fake_helper"; } > helper
 chmod +x helper
+at_read='echo $$ > helper.pid; answer="READING $$"; . ./trouble'
 
 # Expects that with no more trouble, a reading comes from a new helper, and the old one is gone.
 expect_new_helper() {
@@ -52,7 +43,7 @@ expect_new_helper() {
   is_gone "$old" || fail "the old helper is still running"
 }
 
-start_broker --helper ./helper --timeout 2s
+start_broker --helper ./helper --timeout 2s -- READ "$at_read"
 connect ecg 3
 
 echo 'printf "READING 22"; exit 1' > trouble

@@ -3,26 +3,12 @@
 set -eu
 . "$(dirname "$0")/common.sh"
 
-# This helper does a chore while it holds back its answer to the command $1.
-cat > helper <<'END'
-#!/bin/sh
-while read -r line; do
-  echo "$line" >> commands
-  if [ "$line" = "$1" ]; then eval "$2"; fi
-  case $line in
-    SYNC*) echo "$line" ;;
-    READ) echo "READING 1" ;;
-    *) echo OK ;;
-  esac
-done
-END
-chmod +x helper
-
+# The helper does the chore while it holds back its answer to the command.
 for command in READ "MODE ohms" "RANGE auto"; do
   for chore in "rm -rf bench; mkdir bench" "rm -rf bench" "mv bench old" \
       "rm -rf bench; ln -s bench bench"; do
     rm -rf bench old commands
-    start_broker --helper ./helper -- "$command" "$chore"
+    start_broker --helper sh -- "$fake_helper" "$command" "$chore"
     connect a 3
     ask 3 "MODE ohms" OK
     printf 'READ\nREAD\n' >&3

@@ -12,37 +12,34 @@ import tempfile
 import time
 from subprocess import PIPE
 
-from common import PROGRAM, Broker, eventually, run_all
+from common import FAKE_HELPER, PROGRAM, Broker, eventually, run_all
 
 
 def helper(at_read):
-    """A helper that runs this shell command at each READ. It notes that it was asked to stop."""
-    note = tempfile.mkdtemp(dir=".") + "/stopped"
-    code = f"""
-        trap ': > {note}; exit' TERM
-        while read -r line; do case $line in
-          SYNC*) echo "$line" ;; READ) {at_read} ;; *) echo OK ;;
-        esac; done"""
-    return ["sh", "-c", code], note
+    """A helper that runs this shell command before each reading. It notes that it was asked to stop."""
+    return ["sh", FAKE_HELPER, "READ", at_read, "trap ': > stopped; exit' TERM"]
 
 
-def expect_usual_stop(broker, note):
+def was_helper_asked_to_stop(broker):
+    return os.path.exists(f"{broker.home}/stopped")
+
+
+def expect_usual_stop(broker):
     start = time.monotonic()
     broker.process.terminate()
     assert broker.process.wait() == -signal.SIGTERM and time.monotonic() - start < 4
-    assert os.path.exists(note), "the helper wasn't asked to stop"
+    assert was_helper_asked_to_stop(broker), "the helper wasn't asked to stop"
 
 
 def repeats_go_unread():
-    command, note = helper("echo READING 1; echo READING 1")
-    with Broker(command, stderr=PIPE) as broker:
+    with Broker(helper('echo "$answer"'), stderr=PIPE) as broker:
         assert b"ready" in broker.process.stderr.readline()
         script = broker.connect("a")
         for count in range(5000):
             script.stdin.write(b"READ\n")
             assert script.stdout.readline() == b"READING 1\n", f"no answer after {count} readings"
         assert len(broker.logged()) == 5000 and broker.states() == ["idle"]
-        expect_usual_stop(broker, note)
+        expect_usual_stop(broker)
 
 
 def helper_is_stuck_printing():
@@ -74,13 +71,11 @@ def unread(kind):
 
 def nothing_can_be_reported(kind, ending):
     """Gives the broker, and its helper, many kinds of thing to report."""
-    trouble = tempfile.mkdtemp(dir=".") + "/trouble"
-    command, note = helper(f". {trouble}; echo READING 1")
-    with unread(kind) as stream, Broker(command, stream) as broker:
+    with unread(kind) as stream, Broker(helper(". ./trouble"), stream) as broker:
         script = broker.connect("a")
 
         def ask(line, helper_does=""):
-            with open(trouble, "w") as file:
+            with open(f"{broker.home}/trouble", "w") as file:
                 file.write(helper_does)
             script.stdin.write(line.encode() + b"\n")
             return script.stdout.readline().decode().strip()
@@ -99,10 +94,10 @@ def nothing_can_be_reported(kind, ending):
         assert ask("READ") == "READING 1"
 
         if ending == "signal":
-            expect_usual_stop(broker, note)
+            expect_usual_stop(broker)
         else:
             shutil.rmtree(broker.pipes)
-            assert broker.process.wait(4) == 1 and os.path.exists(note)
+            assert broker.process.wait(4) == 1 and was_helper_asked_to_stop(broker)
 
 
 def helpers_own_words_are_passed_on():

@@ -3,27 +3,11 @@
 set -eu
 . "$(dirname "$0")/common.sh"
 
-is_gone() { ! kill -0 "$1" 2> /dev/null; }
-
 # This helper has a child, and ends if it's asked for amps.
-cat > helper <<'END'
-#!/bin/sh
-sleep 60 > /dev/null &
-echo $! > child.pid
-trap 'sleep 0.1; : > let-go; exit' TERM
-while read -r line; do
-  case $line in
-    SYNC*) echo "$line" ;;
-    READ) echo "READING 1" ;;
-    "MODE aca") exit ;;
-    *) echo OK ;;
-  esac
-done
-END
-chmod +x helper
+setup='sleep 60 > /dev/null & echo $! > child.pid; trap "sleep 0.1; : > let-go; exit" TERM'
 
 umask 022
-start_broker --helper ./helper
+start_broker --helper sh -- "$fake_helper" "MODE aca" exit "$setup"
 [ "$(stat -c %a bench)" = 700 ] || fail "the folder isn't private"
 connect ecg 3
 ask 3 READ "READING 1"

@@ -3,19 +3,8 @@
 set -eu
 . "$(dirname "$0")/common.sh"
 
-# At a READ, this helper holds back its answer until the test lets it go.
-cat > helper <<'END'
-#!/bin/sh
-while read -r line; do
-  echo "$line" >> commands
-  case $line in
-    SYNC*) echo "$line" ;;
-    READ) : < go; echo "READING 1" ;;
-    *) echo OK ;;
-  esac
-done
-END
-chmod +x helper
+# At a READ, the helper holds back its answer until the test lets it go.
+hold_back=': < go'
 mkfifo go
 
 let_go() { timeout 20 sh -c ': > go' || fail "the helper wasn't sent READ"; }
@@ -25,7 +14,7 @@ was_sent() {
   [ "$sent" = "$1" ] || fail "the helper was sent $sent"
 }
 
-start_broker --helper ./helper
+start_broker --helper sh -- "$fake_helper" READ "$hold_back"
 connect a 3
 connect b 5
 ask 3 "MODE ohms" OK
@@ -45,7 +34,7 @@ was_sent "MODE ohms,RANGE auto,READ"
 stop_broker
 
 : > commands
-start_broker --helper ./helper
+start_broker --helper sh -- "$fake_helper" READ "$hold_back"
 connect a 3
 ask 3 "MODE ohms" OK
 printf 'READ\nREAD\n' >&3
