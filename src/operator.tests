@@ -60,6 +60,16 @@ test "a control character in a name is shown as ?" with scenarios {
   })
 }
 
+test "a line separator or a direction mark in a name is shown as ?, but logged as it is"
+    with scenarios {
+  name = "a\u{2028}b\u{202e}c"
+  with_broker("", _ => {
+    var operator = Script.operator(), script = Script.connect(name)
+    expect script.ask("READ") == "READING 4.998 dcv auto #1"
+    expect operator.status() == ["1 idle - dcv auto a?b?c"] and scripts_logged() == name
+  })
+}
+
 test "scripts and operators don't take each other's lines" with scenarios {
   with_broker("", _ => {
     var script = Script.connect("operator"), operator = Script.operator()

@@ -129,6 +129,21 @@ test "however slow an answer is, a pause that's shorter than --trust isn't a res
   })
 }
 
+test "between a READ's own settings, a pause of under 250 ms isn't a rest, even with --trust 0s"
+    with scenarios {
+  (pause, commands) = each(
+    (100ms, "MODE ohms, RANGE auto, READ"),
+    (400ms, "MODE ohms, RANGE auto, MODE ohms, RANGE auto, READ"),
+  )
+
+  with_broker("--trust 0s", _ => {
+    var ecg = Script.connect("ecg")
+    Rig.plan("RANGE", :goes_unheard(0s, pause, knob: Settings { mode: :ohms }))
+    expect ecg.ask("MODE ohms") == "OK" and ecg.ask("READ") == "READING 0.142 ohms auto #1"
+    expect Rig.take_commands().join(", ") == commands
+  })
+}
+
 test "the meter rests while the whole computer is asleep" with scenarios {
   with_broker("", _ => {
     var ecg = Script.connect("ecg")

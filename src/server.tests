@@ -230,6 +230,15 @@ test "SYNC comes back as it was sent, with a leading zero or more digits than an
   })
 }
 
+test "a line may have 4,096 bytes with its ending, and a longer one gets one error" with scenarios {
+  with_broker("", _ => {
+    var ecg = Script.connect("ecg")
+    expect ecg.ask("READ" + " ".repeat(4091)) == "READING 4.998 dcv auto #1"
+    expect ecg.ask("READ" + " ".repeat(4092)) == "ERROR the line is too long"
+    expect ecg.ask("READ") == "READING 4.998 dcv auto #2"
+  })
+}
+
 test "lines that are sent ahead are answered without a pause" with scenarios {
   with_broker("", _ => {
     var ecg = Script.connect("ecg")

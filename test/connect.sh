@@ -9,6 +9,18 @@ mkdir empty
 alone=$!
 
 start_broker --helper "$PROGRAM" -- simulate --switch-time 0s --read-time 0s
+
+# A name can't lead to another folder.
+for name in a/b ../out; do
+  code=0
+  echo READ | "$PROGRAM" connect --pipes bench $name > refused 2> refused.err || code=$?
+  [ $code = 1 ] && [ ! -s refused ] && [ -s refused.err ] || fail "$name wasn't refused"
+  [ ! -s readings ] || fail "a reading was logged for $name"
+  for path in * bench/*; do
+    [ ! -p "$path" ] || fail "$path was left behind"
+  done
+done
+
 printf 'READ\nRANGE 2\nREAD\nMODE ohms\nREAD\nRANGE 9\nSYNC 4\nwhat\n' > commands
 "$PROGRAM" simulate --switch-time 0s < commands > direct
 "$PROGRAM" connect --pipes bench ecg < commands > shared

@@ -43,7 +43,16 @@ start_broker --helper "$PROGRAM" -- simulate --switch-time 0s
 exits 0 status
 [ ! -s bench.stdout ] || fail "it listed somebody"
 
+# Any 64-bit integer is taken as a number, and one that no script has frees nobody.
 connect a 3
+ask 3 BEGIN OK
+for number in 0 -1 9223372036854775807; do
+  exits 1 free $number
+  grep -qx "benchmeter: there's no script $number" bench.stderr
+done
+exits 2 free 9223372036854775808
+ask 3 END OK
+
 connect b 5
 ask 3 "MODE ohms" OK
 ask 3 BEGIN OK

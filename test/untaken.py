@@ -1,5 +1,5 @@
 #!/usr/bin/env python3
-"""`connect` gives up if no broker takes it within 10 seconds, whatever is done to its pipes."""
+"""A command gives up if no broker takes it within 10 seconds, whatever is done to its pipes."""
 import itertools
 import os
 import signal
@@ -14,10 +14,14 @@ from common import PROGRAM, Broker, eventually, run_all
 START_BROKER = '"$PROGRAM" serve --pipes bench --log readings --helper cat'
 
 
-def gives_up(chore, lines):
+def run_untaken(arguments, chore, lines, seconds):
+    """Does the chore a second after the command has made its pipes, and returns its complaint.
+
+    From when it made them, it has this many seconds to exit with 1, having printed nothing else.
+    """
     home = tempfile.mkdtemp(dir=".")
     os.mkdir(f"{home}/bench", 0o700)
-    command = [PROGRAM, "connect", "--pipes", "bench", "a"]
+    command = [PROGRAM, *arguments, "--pipes", "bench"]
     with subprocess.Popen(command, cwd=home, stdin=PIPE, stdout=PIPE, stderr=PIPE) as script:
         try:
             script.stdin.write(lines)
@@ -26,10 +30,20 @@ def gives_up(chore, lines):
             start = time.monotonic()
             time.sleep(1)
             subprocess.run(chore, shell=True, cwd=home)
-            assert script.wait(start + 11 - time.monotonic()) == 1
-            assert b"no broker" in script.stderr.read() and script.stdout.read() == b""
+            assert script.wait(start + seconds - time.monotonic()) == 1
+            assert script.stdout.read() == b""
+            return script.stderr.read()
         finally:
             script.kill()
+
+
+def gives_up(chore, lines):
+    assert b"no broker" in run_untaken(["connect", "a"], chore, lines, seconds=11)
+
+
+def operator_gives_up(arguments):
+    complaint = run_untaken(arguments, "rm bench/*", b"", seconds=3)
+    assert complaint == b"benchmeter: the broker didn't answer\n"
 
 
 def waits_once_taken():
@@ -63,4 +77,5 @@ chores = [
     "exec 3< $(ls bench/*.in); rm bench/*; sleep 1",
 ]
 cases = [(gives_up, *pair) for pair in itertools.product(chores, [b"READ\n", b""])]
+cases += [(operator_gives_up, arguments) for arguments in [["status"], ["free", "1"]]]
 run_all([(waits_once_taken,), (is_taken_at_any_moment,)] + cases)
