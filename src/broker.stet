@@ -1,36 +1,32 @@
 // Gives each script a meter of its own. It remembers their settings, and passes their readings to
 // the one real meter in turn. It does no I/O, and keeps no time.
 import ./meter { Fault, Meter, Outcome }
-import ./protocol { Answer, Command, Instruction, Settings }
+import ./protocol { Answer, Choices, Command, Instruction, Settings }
 import ./turns { Request, ScriptId, Turns }
 
 const was_called_off = "the sequence was called off"
 
 pub type Broker {
-  // What each connected script believes that the meter is set to.
-  pub readonly settings: Map<ScriptId, Settings> = Map(),
+  // Each connected script has an entry here.
+  pub readonly choices: Map<ScriptId, Choices> = Map(),
   pub readonly turns: Turns,
   pub readonly meter: Meter = Meter.new(),
   // The script whose sequence is under way.
   pub readonly holder: ScriptId? = none,
   // The scripts whose sequences were called off, and that have yet to send END.
   pub readonly called_off: Set<ScriptId> = Set(),
-  // What each script's last WAIT said.
-  wait_limits: Map<ScriptId, Duration> = Map(),
-  // The scripts whose last URGENT said on.
-  urgent: Set<ScriptId> = Set(),
 }
   // During a sequence, the meter works for nobody else.
-  claim if @holder is some(holder) { @settings.has(holder) }
+  claim if @holder is some(holder) { @choices.has(holder) }
   claim if @holder is some(holder) and @meter.job is some(job) { job.script == holder }
 
-  // Every request belongs to a connected script, and has that script's own settings.
-  claim every each in @turns.waiting { @settings.get(each.request.script) == each.request.settings }
-  claim if @meter.job is some(job) { @settings.get(job.script) == job.settings }
-
-  // A waiting request is urgent just if its script is, and that ends when the script leaves.
-  claim every each in @turns.waiting { each.request.is_urgent == @urgent.has(each.request.script) }
-  claim every script in @urgent { @settings.has(script) }
+  // Every request belongs to a connected script, and has that script's own choices.
+  claim every each in @turns.waiting {
+    @choices.has(each.request.script)
+      and each.request.settings == @choices[each.request.script].settings
+      and each.request.is_urgent == @choices[each.request.script].is_urgent
+  }
+  claim if @meter.job is some(job) { @choices.get(job.script)?.settings == job.settings }
 
   // A script has one request open at most, so an answer can only be to that one.
   claim every later in 0..@turns.waiting.size {
@@ -75,77 +71,48 @@ pub fn Broker.is_in_sequence(self, script: ScriptId) -> Bool {
   @holder == script or (@meter.job is some(job) and job.script == script and job.is_sequence)
 }
 
-// How long the script's requests may stay in the queue.
-pub fn Broker.wait_limit(self, script: ScriptId) -> Duration {
-  @wait_limits.get(script) else forever
-}
-
 pub fn Broker.join(edit self, script: ScriptId) {
-  require not @settings.has(script)
-  claim identical(self, Broker { ..old self, settings: @settings })
-  claim @settings.get(script) == Settings {} and not @urgent.has(script)
+  require not @choices.has(script)
+  claim identical(self, Broker { ..old self, choices: @choices })
+  claim @choices.get(script)
+    == Choices { settings: Settings {}, wait_limit: forever, is_urgent: false }
   claim every other: ScriptId {
-    other == script or @settings.get(other) == old @settings.get(other)
+    other == script or @choices.get(other) == old @choices.get(other)
   }
 
-  @settings[script] = Settings {}
+  @choices[script] = Choices {}
 }
 
 pub fn Broker.leave(edit self, script: ScriptId) {
   require not @owes(script)
   claim identical(@turns, old @turns) and @meter == old @meter
   claim @holder == if old @holder == script { none } else { old @holder }
-  claim not @settings.has(script)
+  claim not @choices.has(script)
   claim every other: ScriptId {
     other == script
-      or (@settings.get(other) == old @settings.get(other)
-        and @called_off.has(other) == old @called_off.has(other)
-        and @urgent.has(other) == old @urgent.has(other)
-        and @wait_limit(other) == (old self).wait_limit(other))
+      or (@choices.get(other) == old @choices.get(other)
+        and @called_off.has(other) == old @called_off.has(other))
   }
 
   if @holder == script { @holder = none }
   @called_off.swap_remove(script)
-  @wait_limits.swap_remove(script)
-  @urgent.swap_remove(script)
-  @settings.swap_remove(script)
+  @choices.swap_remove(script)
 }
 
 // Takes a script's instruction. Returns its answer, or none if that has to wait for the meter.
 pub fn Broker.ask(edit self, script: ScriptId, instruction: Instruction) -> Answer? {
-  require @settings.has(script), not @owes(script)
+  require @choices.has(script), not @owes(script)
   claim (result is none) == @owes(script)
 
-  // A script's commands change its own settings, as they would a meter's, and nobody else's.
-  claim @settings.get(script) == match instruction {
-    :command(command) => (old @settings[script]).after(command)
-    :begin | :end | :wait(_) | :urgent(_) => old @settings[script]
-  }
-
+  // A script's instructions change its own choices, and nobody else's.
+  claim @choices.get(script) == (old @choices[script]).after(instruction)
   claim every other: ScriptId {
-    other == script or @settings.get(other) == old @settings.get(other)
+    other == script or @choices.get(other) == old @choices.get(other)
   }
 
-  // A limit on waiting is accepted at once, and only the script's own next WAIT changes it.
-  claim if instruction is :wait(_) { result == :ok }
-  claim every each: ScriptId {
-    @wait_limit(each)
-      == if each == script and instruction is :wait(limit) {
-        limit
-      } else {
-        (old self).wait_limit(each)
-      }
-  }
-
-  // URGENT is accepted at once too, and only the script's own next one changes what it said.
-  claim if instruction is :urgent(_) { result == :ok }
-  claim every each: ScriptId {
-    @urgent.has(each)
-      == if each == script and instruction is :urgent(is_on) {
-        is_on
-      } else {
-        old @urgent.has(each)
-      }
+  // A choice is accepted at once.
+  claim if instruction is :command(:set_mode(_) | :set_range(_)) | :wait(_) | :urgent(_) {
+    result == :ok
   }
 
   // Only its own END ends a script's sequence, and only that script gets round the queue.
@@ -172,9 +139,9 @@ pub fn Broker.ask(edit self, script: ScriptId, instruction: Instruction) -> Answ
   claim result is not some(:reading(_))
   spec asked = Request {
     script,
-    settings: old @settings[script],
+    settings: old @choices[script].settings,
     is_sequence: instruction is :begin or old @holder == script,
-    is_urgent: old @urgent.has(script),
+    is_urgent: old @choices[script].is_urgent,
   }
 
   claim if result is not none {
@@ -185,46 +152,38 @@ pub fn Broker.ask(edit self, script: ScriptId, instruction: Instruction) -> Answ
     instruction is :command(:read) | :begin and turns.was_added(asked, old @turns, @turns)
   }
 
-  settings = @settings[script]
-  is_urgent = @urgent.has(script)
   match instruction {
     :command(:sync(token)) => :synced(token)
-    :command(:read) =>
-      @ask_for_reading(Request { script, settings, is_sequence: @holder == script, is_urgent })
-    :command(change) => {
-      @settings[script] = settings.after(change)
-      :ok
-    }
-    :begin => @begin(Request { script, settings, is_sequence: true, is_urgent })
+    :command(:read) => @ask_for_reading(script)
+    :begin => @begin(script)
     :end => @end(script)
-    :wait(limit) => {
-      @wait_limits[script] = limit
-      :ok
-    }
-    :urgent(is_on) => {
-      if is_on { @urgent.add(script) } else { @urgent.swap_remove(script) }
+    :command(:set_mode(_) | :set_range(_)) | :wait(_) | :urgent(_) => {
+      @choices[script] = @choices[script].after(instruction)
       :ok
     }
   }
 }
 
-fn Broker.ask_for_reading(edit self, request: Request) -> Answer? {
-  proved require request.is_sequence == (@holder == request.script)
-  proved require request.is_urgent == @urgent.has(request.script)
-  proved require @settings.get(request.script) == request.settings, not @owes(request.script)
+fn Broker.request(self, script: ScriptId, is_sequence: Bool) -> Request {
+  chosen = @choices[script]
+  Request { script, settings: chosen.settings, is_sequence, is_urgent: chosen.is_urgent }
+}
 
-  if @called_off.has(request.script) { return :error(was_called_off) }
-  if @holder == request.script { @meter.start(request) } else { @turns.add(request) }
+fn Broker.ask_for_reading(edit self, script: ScriptId) -> Answer? {
+  proved require @choices.has(script), not @owes(script)
+
+  if @called_off.has(script) { return :error(was_called_off) }
+  request = @request(script, is_sequence: @holder == script)
+  if @holder == script { @meter.start(request) } else { @turns.add(request) }
   none
 }
 
-fn Broker.begin(edit self, request: Request) -> Answer? {
-  proved require request.is_urgent == @urgent.has(request.script)
-  proved require @settings.get(request.script) == request.settings, not @owes(request.script)
+fn Broker.begin(edit self, script: ScriptId) -> Answer? {
+  proved require @choices.has(script), not @owes(script)
 
-  if @called_off.has(request.script) { return :error(was_called_off) }
-  if @holder == request.script { return :error("already in a sequence") }
-  @turns.add(request)
+  if @called_off.has(script) { return :error(was_called_off) }
+  if @holder == script { return :error("already in a sequence") }
+  @turns.add(@request(script, is_sequence: true))
   none
 }
 
@@ -272,8 +231,7 @@ pub fn Broker.withdraw(edit self, script: ScriptId) {
 // If the meter is free, gives it to the request whose turn is next. If that begins a sequence,
 // returns its script, which is now owed an OK.
 pub fn Broker.start_turn(edit self) -> ScriptId? {
-  claim identical(@settings, old @settings) and identical(@called_off, old @called_off)
-  claim identical(@wait_limits, old @wait_limits) and identical(@urgent, old @urgent)
+  claim identical(@choices, old @choices) and identical(@called_off, old @called_off)
   claim if old @holder is not none { identical(self, old self) } else { @holder == result }
 
   // The meter goes to the very request that left the queue. Otherwise nothing changes.
@@ -319,7 +277,7 @@ pub fn Broker.hear(edit self, answer: Answer?) -> Outcome? {
   // An outcome is for the script whose request the meter had, under that script's settings.
   claim if result is some(outcome) {
     old @meter.job == outcome.request
-      and @settings.get(outcome.request.script) == outcome.request.settings
+      and @choices.get(outcome.request.script)?.settings == outcome.request.settings
   }
 
   @meter.hear(answer)

@@ -138,7 +138,7 @@ pub fn Bench.handle(edit self, handling: Handling, value: Text, range_left: Rang
   claim if result is some(outcome) and outcome.result is :reading(accepted) {
     old @unanswered == [Question { command: :read, sent_for: outcome.request }]
       and old @actual == outcome.request.settings
-      and @broker.settings.get(outcome.request.script) == old @actual
+      and @broker.choices.get(outcome.request.script)?.settings == old @actual
       and accepted == value
   }
 

@@ -30,6 +30,15 @@ pub type Command = set_mode(Mode) | set_range(Range) | read | sync(Token)
 // long its requests stay in the queue, and URGENT to say whether they're in a hurry.
 pub type Instruction = command(Command) | begin | end | wait(Duration) | urgent(Bool)
 
+// All that a script has chosen for its later requests. The defaults are what it starts with.
+pub data Choices {
+  // What it believes that the meter is set to.
+  settings: Settings = Settings {},
+  // How long each request may stay in the queue.
+  wait_limit: Duration = forever,
+  is_urgent: Bool = false,
+}
+
 // What an operator's command sends the broker. The reply is any lines to print, and then an Answer.
 pub type Order = status | free(connection: Int)
 
@@ -48,6 +57,22 @@ pub fn Settings.after(self, command: Command) -> Settings {
     :set_mode(mode) => Settings { mode, range: :auto }
     :set_range(range) => Settings { mode: @mode, range }
     :read | :sync(_) => self
+  }
+}
+
+// Returns a script's choices after it has sent an instruction.
+pub fn Choices.after(self, instruction: Instruction) -> Choices {
+  // The broker's claims use this function too. Each choice is only changed by its own instruction.
+  claim result.settings
+    == if instruction is :command(command) { @settings.after(command) } else { @settings }
+  claim result.wait_limit == if instruction is :wait(limit) { limit } else { @wait_limit }
+  claim result.is_urgent == if instruction is :urgent(is_on) { is_on } else { @is_urgent }
+
+  match instruction {
+    :command(command) => Choices { ..self, settings: @settings.after(command) }
+    :wait(wait_limit) => Choices { ..self, wait_limit }
+    :urgent(is_urgent) => Choices { ..self, is_urgent }
+    :begin | :end => self
   }
 }
 

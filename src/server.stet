@@ -381,7 +381,7 @@ fn Server.free(edit self, id: ScriptId) -> Answer {
   claim if result == :ok { @broker.called_off.has(id) } else { identical(self, old self) }
   claim before Broker.call_off_sequence(state) { state.holder == id }
 
-  if not @broker.settings.has(id) { return :error("there's no script {Int(id)}") }
+  if not @broker.choices.has(id) { return :error("there's no script {Int(id)}") }
   if not @broker.is_in_sequence(id) { return :error("script {Int(id)} has no sequence under way") }
 
   // It may have been freed already, and be finishing a reading.
@@ -417,7 +417,7 @@ fn Server.end_idle_sequence(edit self) {
 
 // When a waiting script's request has been in the queue for as long as it may.
 fn Server.wait_deadline(self, id: ScriptId) -> MonotonicTime {
-  @scripts[id].asked_at + @broker.wait_limit(id)
+  @scripts[id].asked_at + @broker.choices[id].wait_limit
 }
 
 fn Server.first_wait_deadline(self) -> MonotonicTime? {
@@ -429,7 +429,8 @@ fn Server.end_long_waits(edit self) {
   claim before Server.turn_away(server, id) {
     any Clock.monotonic() returned now {
       server.scripts.get(id) is some(script)
-        and now >= script.asked_at + server.broker.wait_limit(id)
+        and server.broker.choices.get(id) is some(chosen)
+        and now >= script.asked_at + chosen.wait_limit
     }
   }
 

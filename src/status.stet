@@ -30,7 +30,7 @@ pub fn report(
 
   states
     .map((id, state) => {
-      settings = broker.settings[id]
+      settings = broker.choices[id].settings
       "{Int(id)} {state} {settings.mode.name} {settings.range.word} {printable(scripts[id].name)}\n"
     })
     .join("")
