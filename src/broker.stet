@@ -1,6 +1,6 @@
 // Gives each script a meter of its own. It remembers their settings, and passes their readings to
 // the one real meter in turn. It does no I/O, and keeps no time.
-import ./meter { Fault, Meter, Outcome }
+import ./meter { Fault, Job, Meter, Outcome }
 import ./protocol { Answer, Choices, Command, Instruction, Settings }
 import ./turns { Request, ScriptId, Turns }
 
@@ -48,7 +48,7 @@ pub type Broker {
 
   // A reading is marked as part of a sequence just if it began in one.
   claim if @meter.job is some(job) {
-    job.is_sequence == (@holder == job.script or @called_off.has(job.script))
+    job.in_sequence == (@holder == job.script or @called_off.has(job.script))
   }
 
   claim every method { @turns.max_overtakes == old @turns.max_overtakes }
@@ -68,7 +68,7 @@ pub fn Broker.is_free(self) -> Bool { @holder is none and @meter.job is none }
 
 // Whether the script has the meter for a sequence, if only to finish a reading.
 pub fn Broker.is_in_sequence(self, script: ScriptId) -> Bool {
-  @holder == script or (@meter.job is some(job) and job.script == script and job.is_sequence)
+  @holder == script or (@meter.job is some(job) and job.script == script and job.in_sequence)
 }
 
 pub fn Broker.join(edit self, script: ScriptId) {
@@ -137,18 +137,21 @@ pub fn Broker.ask(edit self, script: ScriptId, instruction: Instruction) -> Answ
 
   // Only the meter gives readings. What waits for it is just what the script asked for.
   claim result is not some(:reading(_))
-  spec asked = Request {
-    script,
-    settings: old @choices[script].settings,
-    is_sequence: instruction is :begin or old @holder == script,
-    is_urgent: old @choices[script].is_urgent,
-  }
-
+  spec chosen = old @choices[script]
   claim if result is not none {
     identical(@turns, old @turns) and @meter == old @meter
   } else if @holder == script {
-    instruction is :command(:read) and @meter.job == asked and identical(@turns, old @turns)
+    instruction is :command(:read)
+      and @meter.job == Job { script, settings: chosen.settings, in_sequence: true }
+      and identical(@turns, old @turns)
   } else {
+    asked = Request {
+      script,
+      settings: chosen.settings,
+      is_sequence: instruction is :begin,
+      is_urgent: chosen.is_urgent,
+    }
+
     instruction is :command(:read) | :begin and turns.was_added(asked, old @turns, @turns)
   }
 
@@ -164,17 +167,16 @@ pub fn Broker.ask(edit self, script: ScriptId, instruction: Instruction) -> Answ
   }
 }
 
-fn Broker.request(self, script: ScriptId, is_sequence: Bool) -> Request {
-  chosen = @choices[script]
-  Request { script, settings: chosen.settings, is_sequence, is_urgent: chosen.is_urgent }
-}
-
 fn Broker.ask_for_reading(edit self, script: ScriptId) -> Answer? {
   proved require @choices.has(script), not @owes(script)
 
   if @called_off.has(script) { return :error(was_called_off) }
-  request = @request(script, is_sequence: @holder == script)
-  if @holder == script { @meter.start(request) } else { @turns.add(request) }
+  if @holder == script {
+    @meter.start(Job { script, settings: @choices[script].settings, in_sequence: true })
+  } else {
+    @turns.add(@request(script, is_sequence: false))
+  }
+
   none
 }
 
@@ -185,6 +187,11 @@ fn Broker.begin(edit self, script: ScriptId) -> Answer? {
   if @holder == script { return :error("already in a sequence") }
   @turns.add(@request(script, is_sequence: true))
   none
+}
+
+fn Broker.request(self, script: ScriptId, is_sequence: Bool) -> Request {
+  chosen = @choices[script]
+  Request { script, settings: chosen.settings, is_sequence, is_urgent: chosen.is_urgent }
 }
 
 fn Broker.end(edit self, script: ScriptId) -> Answer {
@@ -237,9 +244,10 @@ pub fn Broker.start_turn(edit self) -> ScriptId? {
   // The meter goes to the very request that left the queue. Otherwise nothing changes.
   claim if old (@holder is none and @meter.job is none and not @turns.waiting.is_empty()) {
     any Turns.take_next(_, _) returned some(request) {
+      single = Job { script: request.script, settings: request.settings, in_sequence: false }
       turns.was_served(request, old @turns, @turns)
         and @holder == (if request.is_sequence { request.script } else { none })
-        and @meter.job == (if request.is_sequence { none } else { request })
+        and @meter.job == (if request.is_sequence { none } else { single })
     }
   } else {
     result is none and identical(self, old self)
@@ -253,7 +261,12 @@ pub fn Broker.start_turn(edit self) -> ScriptId? {
 
   if not @is_free() { return none }
   request = try @turns.take_next(@meter.settings())
-  if request.is_sequence { @holder = request.script } else { @meter.start(request) }
+  if request.is_sequence {
+    @holder = request.script
+  } else {
+    @meter.start(Job { script: request.script, settings: request.settings, in_sequence: false })
+  }
+
   @holder
 }
 
@@ -274,10 +287,10 @@ pub fn Broker.hear(edit self, answer: Answer?) -> Outcome? {
   claim before Meter.hear(_, heard) { heard == answer and not Meter.hear called }
   claim Meter.hear returned result
 
-  // An outcome is for the script whose request the meter had, under that script's settings.
+  // An outcome is for the script whose job the meter had, under that script's settings.
   claim if result is some(outcome) {
-    old @meter.job == outcome.request
-      and @choices.get(outcome.request.script)?.settings == outcome.request.settings
+    old @meter.job == outcome.job
+      and @choices.get(outcome.job.script)?.settings == outcome.job.settings
   }
 
   @meter.hear(answer)
@@ -287,7 +300,7 @@ pub fn Broker.lose_step(edit self, fault: Fault) -> Outcome? {
   claim identical(self, Broker { ..old self, meter: @meter })
   claim @meter.job == if result is none { old @meter.job } else { none }
   claim if result is some(outcome) {
-    old @meter.job == outcome.request and outcome.result == :fault(fault)
+    old @meter.job == outcome.job and outcome.result == :fault(fault)
   }
 
   claim not @meter.is_in_step and @meter.asked is none

@@ -27,7 +27,7 @@ fn Harness.work(edit self) -> List<(ScriptId, Text)> {
     command = @broker.next_command(has_rested: false) else return told
     if @broker.hear(@simulator.obey(command).0) is some(outcome) {
       :reading(value) = outcome.result else panic("the simulated meter has no faults")
-      told.push((outcome.request.script, value))
+      told.push((outcome.job.script, value))
     }
   }
 }
@@ -216,7 +216,7 @@ fn Chaos.helper_acts(edit self) {
   }
 
   outcome = heard else return
-  script = @answered(outcome.request.script)
+  script = @answered(outcome.job.script)
   if outcome.result is :reading(value) {
     expect script.asked_at is some(asked_at) and asked_at <= sent_at
     expect value.ends_with(" {script.mode.name} {script.range.word} #{@simulator.readings_taken}")
@@ -238,7 +238,7 @@ fn Chaos.next_urgent(self) -> ScriptId? {
 
 fn Chaos.take_step(edit self, step: Int) {
   match @rng.below(30) {
-    0 => if @broker.lose_step(:timed_out) is some(outcome) { _ = @answered(outcome.request.script) }
+    0 => if @broker.lose_step(:timed_out) is some(outcome) { _ = @answered(outcome.job.script) }
     1..=14 => @script_acts(step)
     else => @helper_acts()
   }

@@ -48,29 +48,29 @@ table explain(fault: Fault) -> Str {
   :garbled      => "the meter's answer made no sense"
 }
 
-spec fn is_entry_for(entry: Entry, outcome: Outcome, script: Str, in_sequence: Bool) -> Bool {
+spec fn is_entry_for(entry: Entry, outcome: Outcome, script: Str) -> Bool {
   outcome.result is :reading(value)
     and entry.reading == value
     and entry.script == script
-    and entry.connection == Int(outcome.request.script)
-    and entry.mode == outcome.request.settings.mode.name
-    and entry.range == outcome.request.settings.range.word
-    and entry.in_sequence == in_sequence
+    and entry.connection == Int(outcome.job.script)
+    and entry.mode == outcome.job.settings.mode.name
+    and entry.range == outcome.job.settings.range.word
+    and entry.in_sequence == outcome.job.in_sequence
 }
 
 // Logs the outcome's reading, if it has one, and returns what to tell the script.
-pub fn Logbook.record(edit self, outcome: Outcome, script: Str, in_sequence: Bool) -> Answer {
-  // A reading is only handed on once it has been logged here, with the settings of its request.
+pub fn Logbook.record(edit self, outcome: Outcome, script: Str) -> Answer {
+  // A reading is only handed on once it has been logged here, with the settings of its job.
   claim if result is :reading(value) {
     outcome.result == :reading(value)
       and any Logbook.append(logbook, entry) returned _ {
-        logbook.path == @path and is_entry_for(entry, outcome, script, in_sequence)
+        logbook.path == @path and is_entry_for(entry, outcome, script)
       }
   }
 
   // Nothing else is logged, and nothing twice.
   claim before Logbook.append(_, entry) {
-    is_entry_for(entry, outcome, script, in_sequence) and not Logbook.append called
+    is_entry_for(entry, outcome, script) and not Logbook.append called
   }
 
   // A reading is only withheld if it couldn't be logged.
@@ -84,15 +84,15 @@ pub fn Logbook.record(edit self, outcome: Outcome, script: Str, in_sequence: Boo
     :fault(fault) => return :error(explain(fault))
   }
 
-  request = outcome.request
+  job = outcome.job
   @append(Entry {
     time: Clock.now(),
     script,
-    connection: Int(request.script),
-    mode: request.settings.mode.name,
-    range: request.settings.range.word,
+    connection: Int(job.script),
+    mode: job.settings.mode.name,
+    range: job.settings.range.word,
     reading,
-    in_sequence,
+    in_sequence: job.in_sequence,
   }) catch e {
     Log.line("can't write the log: {e}")
     return :error("the reading couldn't be logged")

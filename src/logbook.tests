@@ -1,16 +1,21 @@
 import random
 import sim
 import system { FakeDisk, FakeLog }
+import ./meter { Job }
 import ./protocol { Settings }
-import ./turns { Request, ScriptId }
+import ./turns { ScriptId }
 import ./workshop { readings_logged }
 
 with Fs, Disk, FileInfo, FileControl = FakeDisk.new(), Log = FakeLog.new()
 
-const request = Request { script: ScriptId(3), settings: Settings { mode: :aca, range: :up_to_2 } }
+const job = Job {
+  script: ScriptId(3),
+  settings: Settings { mode: :aca, range: :up_to_2 },
+  in_sequence: false,
+}
 
 fn Logbook.take_reading(edit self, value: Str) -> Answer {
-  @record(Outcome { request, result: :reading(value) }, "ecg", false)
+  @record(Outcome { job, result: :reading(value) }, "ecg")
 }
 
 test "a reading is logged with its script and settings, and outlasts a power cut" {
@@ -43,9 +48,8 @@ test "a reading that can't be logged is withheld, and the log recovers" {
 
 test "a failure becomes an error, and isn't logged as a reading" {
   var logbook = Logbook.open("log")
-  expect logbook.record(Outcome { request, result: :refused("fuse") }, "ecg", false)
-    == :error("fuse")
-  expect logbook.record(Outcome { request, result: :fault(:timed_out) }, "ecg", false)
+  expect logbook.record(Outcome { job, result: :refused("fuse") }, "ecg") == :error("fuse")
+  expect logbook.record(Outcome { job, result: :fault(:timed_out) }, "ecg")
     == :error("the meter didn't answer in time")
   expect readings_logged("log").is_empty()
 }

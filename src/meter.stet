@@ -1,17 +1,20 @@
-// The broker's side of its talk with the helper: which command a request needs next, and what each
+// The broker's side of its talk with the helper: which command a job needs next, and what each
 // line that comes back means. It does no I/O, and keeps no time.
 import ./protocol { Answer, Command, Mode, Range, Settings }
-import ./turns { Request }
+import ./turns { ScriptId }
+
+// One reading for the meter to take, which may be part of a sequence.
+pub data Job { script: ScriptId, settings: Settings, in_sequence: Bool }
 
 pub type Fault = timed_out | helper_ended | garbled
 
 pub type Result = reading(Text) | refused(Text) | fault(Fault)
 
-// How a request ended.
-pub data Outcome { request: Request, result: Result }
+// How a job ended.
+pub data Outcome { job: Job, result: Result }
 
 pub type Meter {
-  pub readonly job: Request? = none,
+  pub readonly job: Job? = none,
   // The command whose answer is awaited. There's never more than one.
   pub readonly asked: Command? = none,
   // Whether it's known that the helper owes no answer but that one.
@@ -34,7 +37,7 @@ pub type Meter {
   claim if @asked is some(:set_mode(_)) { @mode is none and @range is none }
   claim if @asked is some(:set_range(_)) { @range is none }
 
-  // READ is only sent once the request's own mode and range have been confirmed.
+  // READ is only sent once the job's own mode and range have been confirmed.
   claim if @asked is some(:read) and @job is some(job) {
     @mode == job.settings.mode and @range == job.settings.range
   }
@@ -48,10 +51,10 @@ pub fn Meter.settings(self) -> Settings? { Settings { mode: try @mode, range: tr
 
 pub fn Meter.needs_command(self) -> Bool { @job is not none and @asked is none }
 
-pub fn Meter.start(edit self, request: Request) {
+pub fn Meter.start(edit self, job: Job) {
   require @job is none
 
-  @job = request
+  @job = job
   @has_sent_setting = false
   @has_retried = false
 }
@@ -123,7 +126,7 @@ pub fn Meter.hear(edit self, answer: Answer?) -> Outcome? {
   none
 }
 
-// Stops trusting the helper until it has been resynchronized. That ends the request, so a READ is
+// Stops trusting the helper until it has been resynchronized. That ends the job, so a READ is
 // never repeated. But if none of its own commands was under way, it gets one more try.
 pub fn Meter.lose_step(edit self, fault: Fault) -> Outcome? {
   claim not @is_in_step and @asked is none
@@ -138,5 +141,5 @@ pub fn Meter.lose_step(edit self, fault: Fault) -> Outcome? {
 
 fn Meter.finish(edit self, take ending: Result) -> Outcome? {
   @asked = none
-  Outcome { request: try @job.take(), result: ending }
+  Outcome { job: try @job.take(), result: ending }
 }

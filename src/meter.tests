@@ -1,7 +1,14 @@
-import ./turns { ScriptId }
+const ann = Job {
+  script: ScriptId(1),
+  settings: Settings { mode: :acv, range: :up_to_2 },
+  in_sequence: false,
+}
 
-const ann = Request { script: ScriptId(1), settings: Settings { mode: :acv, range: :up_to_2 } }
-const bo = Request { script: ScriptId(2), settings: Settings { mode: :acv, range: :up_to_20 } }
+const bo = Job {
+  script: ScriptId(2),
+  settings: Settings { mode: :acv, range: :up_to_20 },
+  in_sequence: false,
+}
 
 // Expects this command next, and gives it this answer.
 fn Meter.exchange(edit self, command: Str, answer: Str) -> Result? {
@@ -33,7 +40,7 @@ test "only the settings that differ are sent" {
 
 test "the range is sent again after a change of mode" {
   var meter = set_for_ann()
-  meter.start(Request { ..ann, settings: Settings { mode: :ohms, range: :up_to_2 } })
+  meter.start(Job { ..ann, settings: Settings { mode: :ohms, range: :up_to_2 } })
   expect meter.exchange("MODE ohms", "OK") is none
   expect meter.next_command(has_rested: false) == :set_range(:up_to_2)
 }
@@ -43,7 +50,7 @@ test "after a timeout, all is ignored until the new token comes back" {
   meter.start(ann)
   expect meter.exchange("SYNC 2", "SYNC 2") is none
   expect meter.next_command(has_rested: false) == :read
-  expect meter.lose_step(:timed_out) == Outcome { request: ann, result: :fault(:timed_out) }
+  expect meter.lose_step(:timed_out) == Outcome { job: ann, result: :fault(:timed_out) }
 
   meter.start(ann)
   expect meter.exchange("SYNC 3", each("READING late", "ERROR late", "SYNC 2", "?")) is none
@@ -86,7 +93,7 @@ test "each request gets two tries at a SYNC" {
 
 test "a reading only counts as a repeat until the helper has answered something else" {
   var meter = set_for_ann()
-  meter.start(Request { ..ann, settings: Settings { mode: :ohms } })
+  meter.start(Job { ..ann, settings: Settings { mode: :ohms } })
   expect meter.exchange("MODE ohms", "READING 1") is none and meter.hear(:ok) is none
   expect meter.exchange("RANGE auto", "READING 1") == :fault(:garbled)
 }

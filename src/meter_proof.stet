@@ -7,11 +7,11 @@
 // may a request that comes after a rest, or a command that comes after a stall. Bench's methods may
 // be called in any order, and each of the Broker's methods that changes it has one here.
 import ./broker { Broker }
-import ./meter { Fault, Meter, Outcome }
+import ./meter { Fault, Job, Meter, Outcome }
 import ./protocol { Answer, Command, Instruction, Range, Settings }
-import ./turns { Request, ScriptId }
+import ./turns { ScriptId }
 
-pub data Question { command: Command, sent_for: Request }
+pub data Question { command: Command, sent_for: Job }
 
 pub type Bench {
   broker: Broker,
@@ -136,9 +136,9 @@ pub fn Bench.handle(edit self, handling: Handling, value: Text, range_left: Rang
   // A reading that's accepted answers the only open question, which was this request's own READ,
   // and the meter really had the settings that its script chose.
   claim if result is some(outcome) and outcome.result is :reading(accepted) {
-    old @unanswered == [Question { command: :read, sent_for: outcome.request }]
-      and old @actual == outcome.request.settings
-      and @broker.choices.get(outcome.request.script)?.settings == old @actual
+    old @unanswered == [Question { command: :read, sent_for: outcome.job }]
+      and old @actual == outcome.job.settings
+      and @broker.choices.get(outcome.job.script)?.settings == old @actual
       and accepted == value
   }
 

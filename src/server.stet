@@ -116,7 +116,7 @@ pub fn run(
   ]
   claim never uses Server.deliver except [Server.hear_helper, Server.use_meter]
   claim never uses Logbook.record except [Server.deliver]
-  claim before Logbook.record(logbook, _, _, _) { logbook.path == log }
+  claim before Logbook.record(logbook, _, _) { logbook.path == log }
 
   var server = Server {
     options,
@@ -278,25 +278,23 @@ fn Server.lose_step(edit self, fault: Fault) {
 
 fn Server.deliver(edit self, outcome: Outcome) {
   // The script that asked is told what the logbook returned for its outcome, and nobody else is.
-  claim before Logbook.record(_, recorded, name, in_sequence) {
-    recorded == outcome
-      and name == (old @scripts)[outcome.request.script].name
-      and in_sequence == outcome.request.is_sequence
+  claim before Logbook.record(_, recorded, name) {
+    recorded == outcome and name == (old @scripts)[outcome.job.script].name
   }
 
   claim before Server.answer(_, id, answer) {
-    id == outcome.request.script
+    id == outcome.job.script
       and last Logbook.record returned answer
       and (answer is :error(_) or (answer is :reading(value) and outcome.result == :reading(value)))
   }
 
   claim Logbook.record.calls.size == 1 and Server.answer.calls.size == 1
 
-  id = outcome.request.script
+  id = outcome.job.script
   name = @scripts[id].name
 
   // A reading that has been taken is logged even if a signal is stopping the broker.
-  answer = as_cleanup(() => @logbook.record(outcome, name, outcome.request.is_sequence))
+  answer = as_cleanup(() => @logbook.record(outcome, name))
   if answer is :error(reason) { Log.line("no reading for {name}: {reason}") }
   @answer(id, answer)
   @last_outcome_at = Clock.monotonic()

@@ -4,8 +4,7 @@ import ./protocol { Settings }
 
 pub type ScriptId = distinct Int
 
-// In the queue, a request is for one reading, or for a whole sequence that begins with these
-// settings. At the meter it's for one reading, and `is_sequence` says whether that's part of one.
+// A request is for one reading, or for a whole sequence that begins with these settings.
 pub data Request {
   script: ScriptId,
   settings: Settings,
