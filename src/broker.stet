@@ -1,6 +1,6 @@
 // Gives each script a meter of its own. It remembers their settings, and passes their readings to
 // the one real meter in turn. It does no I/O, and keeps no time.
-import ./meter { Fault, Job, Meter, Outcome }
+import ./meter { Fault, Job, Meter, Outcome, Rest }
 import ./protocol { Answer, Choices, Command, Instruction, Settings }
 import ./turns { Request, ScriptId, Turns }
 
@@ -271,11 +271,11 @@ pub fn Broker.start_turn(edit self) -> ScriptId? {
 }
 
 // Returns the command to send to the helper now, if there is one.
-pub fn Broker.next_command(edit self, has_rested: Bool, has_stalled: Bool = false) -> Command? {
+pub fn Broker.next_command(edit self, rest: Rest) -> Command? {
   claim identical(self, Broker { ..old self, meter: @meter }) and @meter.job == old @meter.job
   claim if result is not none and @holder is some(holder) { @meter.job?.script == holder }
 
-  @meter.next_command(has_rested, has_stalled)
+  @meter.next_command(rest)
 }
 
 // Takes a line from the helper, which is none if it made no sense.

@@ -24,7 +24,7 @@ fn Harness.work(edit self) -> List<(ScriptId, Text)> {
   var told = List<(ScriptId, Text)>()
   loop {
     if @broker.start_turn() is some(script) { told.push((script, "begun")) }
-    command = @broker.next_command(has_rested: false) else return told
+    command = @broker.next_command(:too_short) else return told
     if @broker.hear(@simulator.obey(command).0) is some(outcome) {
       :reading(value) = outcome.result else panic("the simulated meter has no faults")
       told.push((outcome.job.script, value))
@@ -44,8 +44,7 @@ test "each script reads under its own settings, and like settings go together" {
 test "settings and SYNC are answered without the meter" {
   var harness = Harness.new()
   expect harness.say(ann, "MODE acv") == :ok and harness.say(ann, "SYNC 9") == :synced("9")
-  expect harness.broker.start_turn() is none
-    and harness.broker.next_command(has_rested: false) is none
+  expect harness.broker.start_turn() is none and harness.broker.next_command(:too_short) is none
 }
 
 test "a new script doesn't inherit the settings of the one before it" {
@@ -251,9 +250,8 @@ fn Chaos.take_step(edit self, step: Int) {
 
   expect urgent is none or urgent == (@broker.holder else @broker.meter.job?.script)
 
-  if @broker.next_command(has_rested: @rng.below(4) == 0) is some(command) {
-    @sent.push_back((command, step))
-  }
+  rest: Rest = if @rng.below(4) == 0 { :since_reading } else { :too_short }
+  if @broker.next_command(rest) is some(command) { @sent.push_back((command, step)) }
 }
 
 test "five scripts at once keep to every rule, whatever the helper does" (seed: u32, spare: u8) {

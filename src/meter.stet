@@ -6,6 +6,12 @@ import ./turns { ScriptId }
 // One reading for the meter to take, which may be part of a sequence.
 pub data Job { script: ScriptId, settings: Settings, in_sequence: Bool }
 
+// Whether the meter has been left for so long that someone may have touched it, and since when.
+pub type Rest =
+  | too_short
+  | since_reading  // The helper may have answered other commands meanwhile.
+  | since_answer   // It has answered nothing meanwhile, as when the broker is suspended.
+
 pub type Fault = timed_out | helper_ended | garbled
 
 pub type Result = reading(Text) | refused(Text) | fault(Fault)
@@ -59,17 +65,17 @@ pub fn Meter.start(edit self, job: Job) {
   @has_retried = false
 }
 
-// Returns the command to send now, if there is one. `has_rested` says that the last reading was so
-// long ago that someone may have touched the meter since, and `has_stalled` says that of the
-// helper's last answer of any kind.
-pub fn Meter.next_command(edit self, has_rested: Bool, has_stalled: Bool = false) -> Command? {
+// Returns the command to send now, if there is one.
+pub fn Meter.next_command(edit self, rest: Rest) -> Command? {
   claim (result is not none) == old (@job is not none and @asked is none)
 
   if @asked is not none { return none }
   wanted = (try @job).settings
 
   // The time that a job's own settings take isn't a rest, or a slow meter would never be read.
-  if has_stalled or (has_rested and not @has_sent_setting) { (@mode, @range) = (none, none) }
+  if rest is :since_answer or (rest is :since_reading and not @has_sent_setting) {
+    (@mode, @range) = (none, none)
+  }
 
   // Any answer marks the end of a reading's repeats. If no setting is due, SYNC gets one.
   if not @is_in_step or (@repeatable is not none and @settings() == wanted) {

@@ -4,10 +4,11 @@
 // The model takes its commands in order, and answers each at most once, though it may repeat a
 // reading until it answers a later command. Otherwise it may be as late as it likes, lose or refuse
 // commands, and print nonsense. One that's started anew may find the meter set to anything, and so
-// may a request that comes after a rest, or a command that comes after a stall. Bench's methods may
-// be called in any order, and each of the Broker's methods that changes it has one here.
+// may a request that comes after a rest, or a command that comes after a suspension. Bench's
+// methods may be called in any order, and each of the Broker's methods that changes it has one
+// here.
 import ./broker { Broker }
-import ./meter { Fault, Job, Meter, Outcome }
+import ./meter { Fault, Job, Meter, Outcome, Rest }
 import ./protocol { Answer, Command, Instruction, Range, Settings }
 import ./turns { ScriptId }
 
@@ -22,7 +23,7 @@ pub type Bench {
   // Whether the meter has rested since the last reading that was accepted.
   has_rested: Bool = false,
   // Whether the helper has been left for that long without its next command.
-  has_stalled: Bool = false,
+  was_suspended: Bool = false,
   // The helper's latest answer, if that was a reading.
   repeatable: Text? = none,
 }
@@ -46,9 +47,9 @@ pub type Bench {
   }
 
   // The Meter can only be wrong about a setting after a rest, and until it next sends one, or after
-  // a stall, and until it next sends anything.
-  claim if @has_stalled { @broker.meter.asked is none }
-  claim if not @has_stalled and not (@has_rested and is_unused(@broker.meter)) {
+  // a suspension, and until it next sends anything.
+  claim if @was_suspended { @broker.meter.asked is none }
+  claim if not @was_suspended and not (@has_rested and is_unused(@broker.meter)) {
     (@broker.meter.mode is none or @broker.meter.mode == @actual.mode)
       and (@broker.meter.range is none or @broker.meter.range == @actual.range)
   }
@@ -96,15 +97,21 @@ pub fn Bench.rest(edit self, found: Settings) {
 }
 
 // The broker is suspended between two commands, even a request's own, and someone sets the meter.
-pub fn Bench.stall(edit self, found: Settings) {
-  if @broker.meter.asked is none { (@has_stalled, @actual) = (true, found) }
+pub fn Bench.suspend(edit self, found: Settings) {
+  if @broker.meter.asked is none { (@was_suspended, @actual) = (true, found) }
 }
 
 pub fn Bench.send(edit self) {
-  next = @broker.next_command(@has_rested, @has_stalled)
+  rest: Rest = match (@was_suspended, @has_rested) {
+    (true, _) => :since_answer
+    (false, true) => :since_reading
+    (false, false) => :too_short
+  }
+
+  next = @broker.next_command(rest)
   if next is some(command) and @broker.meter.job is some(sent_for) {
     @unanswered.push(Question { command, sent_for })
-    @has_stalled = false
+    @was_suspended = false
   }
 }
 

@@ -3,7 +3,6 @@ import exec
 import net
 import system
 import tasks
-import unix
 import ./broker { Broker }
 import ./connection { Connection }
 import ./doorbell { Bell }
@@ -14,15 +13,12 @@ import ./lobby { Lobby }
 import ./logbook { Logbook }
 import ./meter { Fault, Outcome }
 import ./protocol { Answer, Command }
+import ./rest { RestClock, uptime }
 import ./status
 import ./turns { ScriptId }
 
 // How often to look for waiting scripts that have gone, while the meter is in use.
 const roll_call_interval = 250ms
-
-// Between a READ's own commands, a shorter pause than this isn't a rest, however short the trust.
-// There's always some pause, so its settings could otherwise be sent for ever.
-const shortest_stall = 250ms
 
 pub data Options {
   max_overtakes: Size,
@@ -38,6 +34,7 @@ type Server {
   logbook: Logbook,
   helper: Helper,
   broker: Broker,
+  rest_clock: RestClock,
   drops: Drops = Drops.new(),
   scripts: Map<ScriptId, Connection> = Map(),
   scripts_seen: Size = 0,
@@ -47,10 +44,6 @@ type Server {
   holder_answered_at: MonotonicTime = MonotonicTime.distant_past(),
   last_outcome_at: MonotonicTime = MonotonicTime.distant_past(),
   last_roll_call_at: MonotonicTime = MonotonicTime.distant_past(),
-  // The earliest that the answer to the last command, and the last reading, can have come. The
-  // broker may hear them much later, if it's suspended. Both are values of `uptime`.
-  earliest_answer_at: Duration = 0s,
-  last_reading_at: Duration = 0s,
 }
   // Only a new command starts the helper's time again, so nothing that's said puts off a timeout.
   claim every method {
@@ -64,12 +57,9 @@ type Server {
 
   // Only a reading that the broker accepted ends the meter's rest.
   claim every method {
-    @last_reading_at == old @last_reading_at
+    @rest_clock.earliest_reading_at == old @rest_clock.earliest_reading_at
       or any Broker.hear(_, _) returned some(outcome) { outcome.result is :reading(_) }
   }
-
-// Unlike the monotonic clock, this goes on while the computer is asleep, as the meter's rest does.
-fn uptime() -> Duration { Process.read_clock(:since_boot) / 1000 * 1us }
 
 // The command is a SYNC that the broker gave while it was out of step.
 spec fn is_resync(command: Command) -> Bool {
@@ -95,9 +85,13 @@ pub fn run(
   // There's one broker, and it has the limit that was asked for.
   claim before Broker.new(limit) { limit == options.max_overtakes and not Broker.new called }
 
+  // Each length of time is the one that was asked for, too.
+  claim before Server.serve(server) { server.rest_clock.trust == options.trust }
+
   // The broker and the helper are only driven by the functions whose claims say how.
   claim never uses Helper.send except [Server.use_meter]
-  claim never uses Broker.next_command except [Server.use_meter]
+  claim never uses Broker.next_command except [Server.next_command]
+  claim never uses Server.next_command except [Server.use_meter]
   claim never uses Broker.hear except [Server.hear_helper]
   claim never uses Broker.ask except [Server.hear_script]
   claim never uses Broker.leave except [Server.hear_script, Server.call_roll]
@@ -124,6 +118,7 @@ pub fn run(
     logbook: Logbook.open(log),
     helper: Helper.start(helper_command, helper_errors),
     broker: Broker.new(options.max_overtakes),
+    rest_clock: RestClock.new(options.trust),
   }
 
   Log.line("ready for scripts in {pipes.display()}")
@@ -199,20 +194,20 @@ fn Server.admit_visitors(edit self) {
 
 fn Server.note_silence(edit self) {
   // The time only moves on to one after which the helper was found to have said nothing.
-  claim @earliest_answer_at == old @earliest_answer_at
+  claim @rest_clock.earliest_answer_at == old @rest_clock.earliest_answer_at
     or (last uptime returned now
-      and now == @earliest_answer_at
+      and now == @rest_clock.earliest_answer_at
       and after uptime returned _ { Helper.is_silent returned true })
 
   if @broker.meter.asked is none { return }
   now = uptime()
-  if @helper.is_silent() { @earliest_answer_at = now }
+  if @helper.is_silent() { @rest_clock.note_silence(now) }
 }
 
 // The silence is noted so often that a slow answer adds next to nothing to the rest after it.
 fn Server.silence_deadline(self) -> MonotonicTime? {
   if @broker.meter.asked is none { return none }
-  Clock.monotonic() + max(@options.trust / 50, 5ms)
+  Clock.monotonic() + @rest_clock.silence_interval()
 }
 
 fn Server.hear_helper(edit self) {
@@ -230,7 +225,8 @@ fn Server.hear_helper(edit self) {
   }
 
   // A rest is counted from the earliest that its reading can have come, however late that's heard.
-  claim @last_reading_at == old @last_reading_at or @last_reading_at == old @earliest_answer_at
+  claim @rest_clock.earliest_reading_at == old @rest_clock.earliest_reading_at
+    or @rest_clock.earliest_reading_at == old @rest_clock.earliest_answer_at
 
   // An answer is only still awaited if there was time left for it.
   claim if succeeds and @broker.meter.asked is not none {
@@ -254,7 +250,7 @@ fn Server.hear_helper(edit self) {
     }
 
     outcome = @broker.hear(answer) else continue
-    if outcome.result is :reading(_) { @last_reading_at = @earliest_answer_at }
+    if outcome.result is :reading(_) { @rest_clock.note_reading() }
     @deliver(outcome)
   }
 
@@ -317,7 +313,7 @@ fn Server.hear_script(edit self, id: ScriptId) {
   claim before Broker.leave(_, script) { script == id }
   claim before Server.answer(_, script, answer) { script == id and answer is not :reading(_) }
 
-  // Nothing that other scripts send keeps a stalled sequence going.
+  // Nothing that other scripts send keeps an idle sequence going.
   claim old @broker.holder == id or @holder_answered_at == old @holder_answered_at
 
   @scripts[id].exchange()
@@ -502,12 +498,6 @@ fn Server.use_meter(edit self) {
       and after Broker.start_turn returned _ { (old @lobby).was_seen_in_place() }
   }
 
-  // The broker is told that the meter has rested just when the limit has passed since its reading.
-  claim before Broker.next_command(_, has_rested, _) {
-    last uptime returned now
-      and has_rested == (now >= (old @last_reading_at) + (old @options).trust)
-  }
-
   // A script is only told that its sequence has begun once it has the meter.
   claim before Server.answer(server, id, answer) {
     answer is :error(_) or (answer is :ok and server.broker.holder == id)
@@ -524,11 +514,7 @@ fn Server.use_meter(edit self) {
     @end_long_waits()
     if not @broker.meter.needs_command() { return }
     @lobby.check_in_place()
-    now = uptime()
-    has_rested = now >= @last_reading_at + @options.trust
-    has_stalled = now >= @earliest_answer_at + max(@options.trust, shortest_stall)
-    command = @broker.next_command(has_rested, has_stalled) else return
-    @earliest_answer_at = now
+    command = @next_command() else return
     @helper.send(command) catch e {
       Log.line("{e}")
       @lose_step(:helper_ended)
@@ -540,6 +526,27 @@ fn Server.use_meter(edit self) {
 
     @last_command_at = Clock.monotonic()
   }
+}
+
+fn Server.next_command(edit self) -> Command? {
+  // The broker is told that the meter has rested just when the limit has passed since its reading,
+  // or that and 250 ms have since the helper's last answer.
+  claim before Broker.next_command(_, told) {
+    clock = old @rest_clock
+    last uptime returned now
+      and if now >= clock.earliest_answer_at + max(clock.trust, 250ms) {
+        told is :since_answer
+      } else if now >= clock.earliest_reading_at + clock.trust {
+        told is :since_reading
+      } else {
+        told is :too_short
+      }
+  }
+
+  now = uptime()
+  command = try @broker.next_command(@rest_clock.rest_at(now))
+  @rest_clock.note_command(now)
+  command
 }
 
 // Waits until a pipe is ready, a script may have arrived or a time limit has run out.

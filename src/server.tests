@@ -82,7 +82,7 @@ fn Script.chatter(edit self) {
   }
 }
 
-test "nothing that another script sends keeps a stalled sequence going" with scenarios {
+test "nothing that another script sends keeps an idle sequence going" with scenarios {
   with_broker("--max-idle 10s", _ => {
     var ecg = Script.connect("ecg"), defib = Script.connect("defib"), pump = Script.connect("pump")
     start = Clock.monotonic()

@@ -1,5 +1,5 @@
 #!/bin/sh
-# A script that stalls in a sequence loses the meter, and is told so.
+# A script that's idle in a sequence loses the meter, and is told so.
 set -eu
 . "$(dirname "$0")/common.sh"
 
