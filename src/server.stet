@@ -12,9 +12,9 @@ import ./inflow { Line }
 import ./lobby { Lobby }
 import ./logbook { Logbook }
 import ./meter { Fault, Outcome }
+import ./orders
 import ./protocol { Answer, Command }
 import ./rest { RestClock, uptime }
-import ./status
 import ./turns { ScriptId }
 
 // How often to look for waiting scripts that have gone, while the meter is in use.
@@ -97,11 +97,11 @@ pub fn run(
   claim never uses Broker.leave except [Server.hear_script, Server.call_roll]
   claim never uses Broker.withdraw except [Server.turn_away, Server.call_roll]
   claim never uses Server.turn_away except [Server.end_long_waits]
-  claim never uses Broker.call_off_sequence except [Server.end_idle_sequence, Server.free]
+  claim never uses Broker.call_off_sequence except [Server.end_idle_sequence, orders.free]
 
   // The same goes for all that reaches a script or the log.
   claim never uses Connection.answer except [Server.answer]
-  claim never uses Connection.reply except [Connection.answer, Server.hear_operators]
+  claim never uses Connection.reply except [Connection.answer, orders.hear]
   claim never uses Server.answer except [
     Server.deliver,
     Server.hear_script,
@@ -164,7 +164,7 @@ fn Server.serve(edit self) {
 
     // A limit that ran out while the last request was being dealt with didn't find the meter free.
     if was_busy { @end_long_waits() }
-    @hear_operators()
+    orders.hear(edit @operators, edit @broker, @scripts, @turn_began_at)
     callers.extend(@scripts.keys())
     for id in callers { @hear_script(id) }
     callers.clear()
@@ -336,55 +336,6 @@ fn Server.ask(edit self, id: ScriptId, line: Line) -> Answer? {
 
   // allow(slow-guard): the queue has at most one request for each script.
   @broker.ask(id, instruction)
-}
-
-fn Server.hear_operators(edit self) {
-  // Looking changes nothing, and nor does anything else but calling a sequence off.
-  claim Broker.call_off_sequence called
-    or identical(self, Server { ..old self, operators: @operators })
-  claim identical(self, Server { ..old self, operators: @operators, broker: @broker })
-  claim before Broker.call_off_sequence(state) {
-    last protocol.parse_order returned some(:free(number)) and state.holder == ScriptId(number)
-  }
-
-  for at in 0..@operators.size {
-    @operators[at].exchange()
-    line = @operators[at].next_line() else continue
-
-    // One that has given up has told its user that it failed.
-    reply = if @operators[at].is_abandoned() { "" } else { @obey(line) }
-    @operators[at].reply(reply)
-  }
-
-  @operators.retain(operator => not operator.is_over())
-}
-
-fn Server.obey(edit self, line: Line) -> Text {
-  match if line is :whole(bytes) { protocol.parse_order(bytes) } else { none } {
-    some(:status) => {
-      status.report(@broker, @scripts, @turn_began_at, Clock.monotonic()) + Answer.ok.line()
-    }
-    some(:free(number)) => @free(ScriptId(number)).line()
-    none => Answer.error("unknown command").line()
-  }
-}
-
-fn Server.free(edit self, id: ScriptId) -> Answer {
-  // It's that script's sequence that's called off, and a refusal changes nothing.
-  claim (result == :ok) == (old self).broker.is_in_sequence(id)
-  claim if result == :ok { @broker.called_off.has(id) } else { identical(self, old self) }
-  claim before Broker.call_off_sequence(state) { state.holder == id }
-
-  if not @broker.choices.has(id) { return :error("there's no script {Int(id)}") }
-  if not @broker.is_in_sequence(id) { return :error("script {Int(id)} has no sequence under way") }
-
-  // It may have been freed already, and be finishing a reading.
-  if @broker.holder == id {
-    Log.line("{@scripts[id].name} was freed, so its sequence was called off")
-    @broker.call_off_sequence()
-  }
-
-  :ok
 }
 
 // A script isn't idle while it's waiting for the meter.
