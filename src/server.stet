@@ -15,10 +15,8 @@ import ./meter { Fault, Outcome }
 import ./orders
 import ./protocol { Answer, Command }
 import ./rest { RestClock, uptime }
+import ./timers { Timers, has_passed }
 import ./turns { ScriptId }
-
-// How often to look for waiting scripts that have gone, while the meter is in use.
-const roll_call_interval = 250ms
 
 pub data Options {
   max_overtakes: Size,
@@ -29,31 +27,24 @@ pub data Options {
 }
 
 type Server {
-  options: Options,
   lobby: Lobby,
   logbook: Logbook,
   helper: Helper,
   broker: Broker,
+  timers: Timers,
   rest_clock: RestClock,
   drops: Drops = Drops.new(),
   scripts: Map<ScriptId, Connection> = Map(),
   scripts_seen: Size = 0,
   operators: List<Connection> = [],
+  // This is only kept for `status`.
   turn_began_at: MonotonicTime = MonotonicTime.distant_past(),
-  last_command_at: MonotonicTime = MonotonicTime.distant_past(),
-  holder_answered_at: MonotonicTime = MonotonicTime.distant_past(),
-  last_outcome_at: MonotonicTime = MonotonicTime.distant_past(),
-  last_roll_call_at: MonotonicTime = MonotonicTime.distant_past(),
 }
   // Only a new command starts the helper's time again, so nothing that's said puts off a timeout.
-  claim every method {
-    @last_command_at == old @last_command_at or Helper.send called
-  }
+  claim every method { @timers.answer == old @timers.answer or Helper.send called }
 
   // Only an answer starts a sequence's idle time again. `Server.answer` says whose it has to be.
-  claim every method {
-    @holder_answered_at == old @holder_answered_at or Connection.answer called
-  }
+  claim every method { @timers.idle == old @timers.idle or Connection.answer called }
 
   // Only a reading that the broker accepted ends the meter's rest.
   claim every method {
@@ -86,7 +77,12 @@ pub fn run(
   claim before Broker.new(limit) { limit == options.max_overtakes and not Broker.new called }
 
   // Each length of time is the one that was asked for, too.
-  claim before Server.serve(server) { server.rest_clock.trust == options.trust }
+  claim before Server.serve(server) {
+    server.timers.answer.length == options.timeout
+      and server.timers.idle.length == options.max_idle
+      and server.timers.linger.length == options.linger
+      and server.rest_clock.trust == options.trust
+  }
 
   // The broker and the helper are only driven by the functions whose claims say how.
   claim never uses Helper.send except [Server.use_meter]
@@ -113,11 +109,11 @@ pub fn run(
   claim before Logbook.record(logbook, _, _) { logbook.path == log }
 
   var server = Server {
-    options,
     lobby: Lobby.open(pipes),
     logbook: Logbook.open(log),
     helper: Helper.start(helper_command, helper_errors),
     broker: Broker.new(options.max_overtakes),
+    timers: Timers.new(options.timeout, options.max_idle, options.linger),
     rest_clock: RestClock.new(options.trust),
   }
 
@@ -155,7 +151,7 @@ fn Server.serve(edit self) {
     invariant @knows_helper()
 
     // This is a claim of every method, which takes a long search to prove here without it.
-    invariant @holder_answered_at == old @holder_answered_at or Connection.answer called
+    invariant @timers.idle == old @timers.idle or Connection.answer called
 
     @admit_visitors()
     @note_silence()
@@ -230,7 +226,7 @@ fn Server.hear_helper(edit self) {
 
   // An answer is only still awaited if there was time left for it.
   claim if succeeds and @broker.meter.asked is not none {
-    last Clock.monotonic returned now and now < @last_command_at + @options.timeout
+    last Clock.monotonic returned now and now < @timers.answer.started_at + @timers.answer.length
   }
 
   // Once the folder is lost, another broker may have switched the meter.
@@ -254,7 +250,7 @@ fn Server.hear_helper(edit self) {
     @deliver(outcome)
   }
 
-  if @answer_deadline() is some(deadline) and Clock.monotonic() >= deadline {
+  if has_passed(@timers.answer_deadline(@broker)) {
     if @broker.meter.asked is some(:sync(_)) {
       Log.line("the helper doesn't answer SYNC, so it's being stopped")
       @helper.stop()
@@ -262,10 +258,6 @@ fn Server.hear_helper(edit self) {
 
     @lose_step(:timed_out)
   }
-}
-
-fn Server.answer_deadline(self) -> MonotonicTime? {
-  if @broker.meter.asked is none { none } else { @last_command_at + @options.timeout }
 }
 
 fn Server.lose_step(edit self, fault: Fault) {
@@ -293,7 +285,7 @@ fn Server.deliver(edit self, outcome: Outcome) {
   answer = as_cleanup(() => @logbook.record(outcome, name))
   if answer is :error(reason) { Log.line("no reading for {name}: {reason}") }
   @answer(id, answer)
-  @last_outcome_at = Clock.monotonic()
+  @timers.restart_linger()
 }
 
 fn Server.answer(edit self, id: ScriptId, answer: Answer) {
@@ -301,10 +293,10 @@ fn Server.answer(edit self, id: ScriptId, answer: Answer) {
     given == answer and identical(connection, (old @scripts)[id])
   }
 
-  claim @broker.holder == id or @holder_answered_at == old @holder_answered_at
+  claim @broker.holder == id or @timers.idle == old @timers.idle
 
   @scripts[id].answer(answer)
-  if @broker.holder == id { @holder_answered_at = Clock.monotonic() }
+  if @broker.holder == id { @timers.restart_idle() }
 }
 
 fn Server.hear_script(edit self, id: ScriptId) {
@@ -314,7 +306,7 @@ fn Server.hear_script(edit self, id: ScriptId) {
   claim before Server.answer(_, script, answer) { script == id and answer is not :reading(_) }
 
   // Nothing that other scripts send keeps an idle sequence going.
-  claim old @broker.holder == id or @holder_answered_at == old @holder_answered_at
+  claim old @broker.holder == id or @timers.idle == old @timers.idle
 
   @scripts[id].exchange()
   while @scripts[id].next_line() is some(line) {
@@ -338,23 +330,17 @@ fn Server.ask(edit self, id: ScriptId, line: Line) -> Answer? {
   @broker.ask(id, instruction)
 }
 
-// A script isn't idle while it's waiting for the meter.
-fn Server.idle_deadline(self) -> MonotonicTime? {
-  if @broker.holder is none or @broker.meter.job is not none { return none }
-  @holder_answered_at + @options.max_idle
-}
-
 fn Server.end_idle_sequence(edit self) {
   // A sequence is called off just when its script has had the meter, unused, for the whole limit.
   claim if old (@broker.holder is not none and @broker.meter.job is none) {
     last Clock.monotonic returned now
-      and (@broker.holder is none) == (now >= @holder_answered_at + @options.max_idle)
+      and (@broker.holder is none) == (now >= @timers.idle.started_at + @timers.idle.length)
   } else {
     @broker.holder == old @broker.holder
   }
 
   holder = @broker.holder else return
-  if @idle_deadline() is some(deadline) and Clock.monotonic() >= deadline {
+  if has_passed(@timers.idle_deadline(@broker)) {
     Log.line("{@scripts[holder].name} was idle for too long, so its sequence was called off")
     @broker.call_off_sequence()
   }
@@ -396,18 +382,13 @@ fn Server.turn_away(edit self, id: ScriptId) {
   @answer(id, :error("the meter is busy"))
 }
 
-// A waiting script's pipes aren't read, so nothing reports that it has closed them.
-fn Server.roll_call_deadline(self) -> MonotonicTime? {
-  if @broker.turns.waiting.is_empty() { none } else { @last_roll_call_at + roll_call_interval }
-}
-
 // Dismisses the waiting scripts that have gone, if a turn may be about to begin or it's time to.
 fn Server.call_roll(edit self) {
   // A script that can still hear its answer keeps its place.
   claim before Broker.withdraw(_, _) { last Connection.is_abandoned returned true }
 
-  deadline = @roll_call_deadline() else return
-  if not @broker.is_free() and Clock.monotonic() < deadline { return }
+  deadline = @timers.roll_call_deadline(@broker) else return
+  if not @broker.is_free() and not has_passed(deadline) { return }
   for id in @broker.turns.scripts() {
     if not @scripts[id].is_abandoned() { continue }
 
@@ -416,18 +397,15 @@ fn Server.call_roll(edit self) {
     @dismiss(id)
   }
 
-  @last_roll_call_at = Clock.monotonic()
+  @timers.restart_roll_call()
 }
 
-// A script can only ask for its next reading once it has the last. So before a switch, the meter is
-// kept free for a moment, or two scripts that differ would have it switch for every reading. That
-// ends early if a script's limit on waiting runs out.
-fn Server.linger_deadline(self) -> MonotonicTime? {
-  claim if @broker.turns.has_urgent() { result is none }
+// Lingering ends early if a script's limit on waiting runs out.
+fn Server.is_lingering(self) -> Bool {
+  claim if @broker.turns.has_urgent() { not result }
 
-  if not @broker.is_free() { return none }
-  if not @broker.turns.could_save_switch(try @broker.meter.settings()) { return none }
-  min(@last_outcome_at + @options.linger, try @first_wait_deadline())
+  deadline = @timers.linger_deadline(@broker) else return false
+  not has_passed(deadline) and not has_passed(@first_wait_deadline())
 }
 
 // Goes on until the helper has a command to answer, or there's none to give it.
@@ -459,7 +437,7 @@ fn Server.use_meter(edit self) {
     invariant Helper.send.calls.size == Broker.next_command.calls.size
 
     @call_roll()
-    if @linger_deadline() is some(deadline) and Clock.monotonic() < deadline { return }
+    if @is_lingering() { return }
     if @broker.is_free() { @turn_began_at = Clock.monotonic() }
     if @broker.start_turn() is some(holder) { @answer(holder, :ok) }
     @end_long_waits()
@@ -475,7 +453,7 @@ fn Server.use_meter(edit self) {
       continue
     }
 
-    @last_command_at = Clock.monotonic()
+    @timers.restart_answer()
   }
 }
 
@@ -512,12 +490,12 @@ fn Server.wait(edit self) {
 
   var until = @lobby.next_look
   for deadline in [
-    @answer_deadline(),
+    @timers.answer_deadline(@broker),
     @silence_deadline(),
-    @idle_deadline(),
-    @linger_deadline(),
+    @timers.idle_deadline(@broker),
+    @timers.linger_deadline(@broker),
     @first_wait_deadline(),
-    @roll_call_deadline(),
+    @timers.roll_call_deadline(@broker),
     @drops.count_deadline(),
   ] {
     until = min(until, deadline else continue)
