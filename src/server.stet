@@ -85,9 +85,8 @@ pub fn run(
   }
 
   // The broker and the helper are only driven by the functions whose claims say how.
-  claim never uses Helper.send except [Server.use_meter]
-  claim never uses Broker.next_command except [Server.next_command]
-  claim never uses Server.next_command except [Server.use_meter]
+  claim never uses Helper.send except [Server.send_command]
+  claim never uses Broker.next_command except [Server.send_command]
   claim never uses Broker.hear except [Server.hear_helper]
   claim never uses Broker.ask except [Server.hear_script]
   claim never uses Broker.leave except [Server.hear_script, Server.call_roll]
@@ -102,9 +101,9 @@ pub fn run(
     Server.deliver,
     Server.hear_script,
     Server.turn_away,
-    Server.use_meter,
+    Server.start_turn,
   ]
-  claim never uses Server.deliver except [Server.hear_helper, Server.use_meter]
+  claim never uses Server.deliver except [Server.hear_helper, Server.send_command]
   claim never uses Logbook.record except [Server.deliver]
   claim before Logbook.record(logbook, _, _) { logbook.path == log }
 
@@ -155,11 +154,7 @@ fn Server.serve(edit self) {
 
     @admit_visitors()
     @note_silence()
-    was_busy = not @broker.is_free()
-    doorbell.listen_during(@bells(), edit callers, () => @hear_helper())
-
-    // A limit that ran out while the last request was being dealt with didn't find the meter free.
-    if was_busy { @end_long_waits() }
+    doorbell.listen_during(@bells(), edit callers, () => @take_step(:hear_helper))
     orders.hear(edit @operators, edit @broker, @scripts, @turn_began_at)
     callers.extend(@scripts.keys())
     for id in callers { @hear_script(id) }
@@ -413,51 +408,60 @@ fn Server.use_meter(edit self) {
   proved require @knows_helper()
   claim @knows_helper()
 
+  while not tasks.is_canceled() {
+    invariant @knows_helper()
+
+    @call_roll()
+    @take_step(:start_turn)
+    if not @broker.meter.needs_command() { return }
+    @take_step(:send_command)
+  }
+}
+
+// The steps that can give the meter to a request, or end its job.
+type Step = start_turn | send_command | hear_helper
+
+// This is the only place where a WAIT runs out: after a step, unless the meter was free throughout.
+// So a request that finds the meter free can still get that turn, even with WAIT 0s. One whose
+// limit passes while a reading is being logged, or a helper stopped, is too late for the next.
+fn Server.take_step(edit self, step: Step) {
+  proved require @knows_helper()
+
+  was_free = @broker.is_free()
+  match step {
+    :start_turn => @start_turn()
+    :send_command => @send_command()
+    :hear_helper => @hear_helper()
+  }
+
+  if not (was_free and @broker.is_free()) { @end_long_waits() }
+}
+
+fn Server.start_turn(edit self) {
+  // A script is only told that its sequence has begun once it has the meter.
+  claim before Server.answer(server, id, answer) { answer is :ok and server.broker.holder == id }
+
+  if not @broker.is_free() or @is_lingering() { return }
+  @turn_began_at = Clock.monotonic()
+  if @broker.start_turn() is some(holder) { @answer(holder, :ok) }
+}
+
+fn Server.send_command(edit self) {
+  proved require @knows_helper()
+  claim @knows_helper()
+
   claim before Helper.send(helper, command) { helper.is_running() or is_resync(command) }
 
   // The helper is sent each command that the broker gives, once, and no others.
   claim before Helper.send(_, command) {
-    last Broker.next_command returned command
-      and Helper.send.calls.size + 1 == Broker.next_command.calls.size
+    last Broker.next_command returned command and not Helper.send called
   }
+
+  claim after Broker.next_command(_, _) returned some(command) { Helper.send(_, command) called }
 
   // Each command follows a fresh look that found the folder in place.
-  claim before Helper.send(_, _) {
-    (old @lobby).was_seen_in_place()
-      and after Broker.start_turn returned _ { (old @lobby).was_seen_in_place() }
-  }
+  claim before Helper.send(_, _) { (old @lobby).was_seen_in_place() }
 
-  // A script is only told that its sequence has begun once it has the meter.
-  claim before Server.answer(server, id, answer) {
-    answer is :error(_) or (answer is :ok and server.broker.holder == id)
-  }
-
-  while not tasks.is_canceled() {
-    invariant @knows_helper()
-    invariant Helper.send.calls.size == Broker.next_command.calls.size
-
-    @call_roll()
-    if @is_lingering() { return }
-    if @broker.is_free() { @turn_began_at = Clock.monotonic() }
-    if @broker.start_turn() is some(holder) { @answer(holder, :ok) }
-    @end_long_waits()
-    if not @broker.meter.needs_command() { return }
-    @lobby.check_in_place()
-    command = @next_command() else return
-    @helper.send(command) catch e {
-      Log.line("{e}")
-      @lose_step(:helper_ended)
-
-      // Stopping the helper takes time, in which the meter wasn't free.
-      @end_long_waits()
-      continue
-    }
-
-    @timers.restart_answer()
-  }
-}
-
-fn Server.next_command(edit self) -> Command? {
   // The broker is told that the meter has rested just when the limit has passed since its reading,
   // or that and 250 ms have since the helper's last answer.
   claim before Broker.next_command(_, told) {
@@ -472,10 +476,19 @@ fn Server.next_command(edit self) -> Command? {
       }
   }
 
+  // If it can't be sent, all that a script can get is an error.
+  claim before Server.answer(_, _, answer) { answer is :error(_) }
+
+  @lobby.check_in_place()
   now = uptime()
-  command = try @broker.next_command(@rest_clock.rest_at(now))
+  command = @broker.next_command(@rest_clock.rest_at(now)) else return
   @rest_clock.note_command(now)
-  command
+  @helper.send(command) catch e {
+    Log.line("{e}")
+    return @lose_step(:helper_ended)
+  }
+
+  @timers.restart_answer()
 }
 
 // Waits until a pipe is ready, a script may have arrived or a time limit has run out.
