@@ -1,4 +1,6 @@
 // The event loop, which joins the broker's rules to the pipes, the helper, the log and the clock.
+part server/queue, server/readings, server/scripts
+
 import exec
 import net
 import system
@@ -52,13 +54,6 @@ type Server {
       or any Broker.hear(_, _) returned some(outcome) { outcome.result is :reading(_) }
   }
 
-// The command is a SYNC that the broker gave while it was out of step.
-spec fn is_resync(command: Command) -> Bool {
-  command is :sync(_)
-    and last Broker.next_command(state, _) returned _
-    and not state.meter.is_in_step
-}
-
 // Serves scripts until the task is canceled.
 pub fn run(
   pipes: Path,
@@ -92,6 +87,7 @@ pub fn run(
   claim never uses Broker.leave except [Server.hear_script, Server.call_roll]
   claim never uses Broker.withdraw except [Server.turn_away, Server.call_roll]
   claim never uses Server.turn_away except [Server.end_long_waits]
+  claim never uses Server.end_long_waits except [Server.take_step]
   claim never uses Broker.call_off_sequence except [Server.end_idle_sequence, orders.free]
 
   // The same goes for all that reaches a script or the log.
@@ -137,9 +133,6 @@ fn Server.stop(take self) -> Drops {
   @drops
 }
 
-// The broker only trusts the meter's settings while the helper that confirmed them is running.
-spec fn Server.knows_helper(self) -> Bool { @helper.is_running() or not @broker.meter.is_in_step }
-
 fn Server.serve(edit self) {
   proved require @knows_helper()
 
@@ -183,226 +176,6 @@ fn Server.admit_visitors(edit self) {
   }
 }
 
-fn Server.note_silence(edit self) {
-  // The time only moves on to one after which the helper was found to have said nothing.
-  claim @rest_clock.earliest_answer_at == old @rest_clock.earliest_answer_at
-    or (last uptime returned now
-      and now == @rest_clock.earliest_answer_at
-      and after uptime returned _ { Helper.is_silent returned true })
-
-  if @broker.meter.asked is none { return }
-  now = uptime()
-  if @helper.is_silent() { @rest_clock.note_silence(now) }
-}
-
-// The silence is noted so often that a slow answer adds next to nothing to the rest after it.
-fn Server.silence_deadline(self) -> MonotonicTime? {
-  if @broker.meter.asked is none { return none }
-  Clock.monotonic() + @rest_clock.silence_interval()
-}
-
-fn Server.hear_helper(edit self) {
-  claim if succeeds and (old self).knows_helper() { @knows_helper() }
-
-  // The broker only hears what the helper said, and only a reading that it accepted is delivered.
-  claim before Broker.hear(_, answer) { last Helper.news returned news and news.has(:said(answer)) }
-  claim before Server.deliver(_, outcome) {
-    outcome.result is :fault(_) or last Broker.hear returned outcome
-  }
-
-  // A reading is only delivered if the broker still had its folder after the reading had come.
-  claim before Server.deliver(server, outcome) {
-    outcome.result is :fault(_) or after Helper.news returned _ { server.lobby.was_seen_in_place() }
-  }
-
-  // A rest is counted from the earliest that its reading can have come, however late that's heard.
-  claim @rest_clock.earliest_reading_at == old @rest_clock.earliest_reading_at
-    or @rest_clock.earliest_reading_at == old @rest_clock.earliest_answer_at
-
-  // An answer is only still awaited if there was time left for it.
-  claim if succeeds and @broker.meter.asked is not none {
-    last Clock.monotonic returned now and now < @timers.answer.started_at + @timers.answer.length
-  }
-
-  // Once the folder is lost, another broker may have switched the meter.
-  all_news = @helper.news()
-  if not all_news.is_empty() { @lobby.check_in_place() }
-  for at, news in all_news {
-    invariant if (old self).knows_helper() and at == all_news.size { @knows_helper() }
-
-    :said(answer) = news else {
-      Log.line("the helper has ended")
-      @lose_step(:helper_ended)
-      continue
-    }
-
-    if answer is some(:reading(value)) and @broker.meter.asked is not some(:read) {
-      @drops.report(value)
-    }
-
-    outcome = @broker.hear(answer) else continue
-    if outcome.result is :reading(_) { @rest_clock.note_reading() }
-    @deliver(outcome)
-  }
-
-  if has_passed(@timers.answer_deadline(@broker)) {
-    if @broker.meter.asked is some(:sync(_)) {
-      Log.line("the helper doesn't answer SYNC, so it's being stopped")
-      @helper.stop()
-    }
-
-    @lose_step(:timed_out)
-  }
-}
-
-fn Server.lose_step(edit self, fault: Fault) {
-  if @broker.lose_step(fault) is some(outcome) { @deliver(outcome) }
-}
-
-fn Server.deliver(edit self, outcome: Outcome) {
-  // The script that asked is told what the logbook returned for its outcome, and nobody else is.
-  claim before Logbook.record(_, recorded, name) {
-    recorded == outcome and name == (old @scripts)[outcome.job.script].name
-  }
-
-  claim before Server.answer(_, id, answer) {
-    id == outcome.job.script
-      and last Logbook.record returned answer
-      and (answer is :error(_) or (answer is :reading(value) and outcome.result == :reading(value)))
-  }
-
-  claim Logbook.record.calls.size == 1 and Server.answer.calls.size == 1
-
-  id = outcome.job.script
-  name = @scripts[id].name
-
-  // A reading that has been taken is logged even if a signal is stopping the broker.
-  answer = as_cleanup(() => @logbook.record(outcome, name))
-  if answer is :error(reason) { Log.line("no reading for {name}: {reason}") }
-  @answer(id, answer)
-  @timers.restart_linger()
-}
-
-fn Server.answer(edit self, id: ScriptId, answer: Answer) {
-  claim before Connection.answer(connection, given) {
-    given == answer and identical(connection, (old @scripts)[id])
-  }
-
-  claim @broker.holder == id or @timers.idle == old @timers.idle
-
-  @scripts[id].answer(answer)
-  if @broker.holder == id { @timers.restart_idle() }
-}
-
-fn Server.hear_script(edit self, id: ScriptId) {
-  // A script's lines only act for that script, and are never answered with a reading from here.
-  claim before Broker.ask(_, script, _) { script == id }
-  claim before Broker.leave(_, script) { script == id }
-  claim before Server.answer(_, script, answer) { script == id and answer is not :reading(_) }
-
-  // Nothing that other scripts send keeps an idle sequence going.
-  claim old @broker.holder == id or @timers.idle == old @timers.idle
-
-  @scripts[id].exchange()
-  while @scripts[id].next_line() is some(line) {
-    if @ask(id, line) is some(answer) { @answer(id, answer) }
-  }
-
-  if @scripts[id].is_over() { @dismiss(id) }
-}
-
-fn Server.dismiss(edit self, id: ScriptId) {
-  // allow(slow-guard): the queue has at most one request for each script.
-  @broker.leave(id)
-  _ = @scripts.swap_remove(id)
-}
-
-fn Server.ask(edit self, id: ScriptId, line: Line) -> Answer? {
-  :whole(bytes) = line else return :error("the line is too long")
-  instruction = protocol.parse_instruction(bytes) catch problem { return :error(problem.message) }
-
-  // allow(slow-guard): the queue has at most one request for each script.
-  @broker.ask(id, instruction)
-}
-
-fn Server.end_idle_sequence(edit self) {
-  // A sequence is called off just when its script has had the meter, unused, for the whole limit.
-  claim if old (@broker.holder is not none and @broker.meter.job is none) {
-    last Clock.monotonic returned now
-      and (@broker.holder is none) == (now >= @timers.idle.started_at + @timers.idle.length)
-  } else {
-    @broker.holder == old @broker.holder
-  }
-
-  holder = @broker.holder else return
-  if has_passed(@timers.idle_deadline(@broker)) {
-    Log.line("{@scripts[holder].name} was idle for too long, so its sequence was called off")
-    @broker.call_off_sequence()
-  }
-}
-
-// When a waiting script's request has been in the queue for as long as it may.
-fn Server.wait_deadline(self, id: ScriptId) -> MonotonicTime {
-  @scripts[id].asked_at + @broker.choices[id].wait_limit
-}
-
-fn Server.first_wait_deadline(self) -> MonotonicTime? {
-  @broker.turns.waiting.map(each => @wait_deadline(each.request.script)).min()
-}
-
-fn Server.end_long_waits(edit self) {
-  // Nobody is turned away before its own limit has run out.
-  claim before Server.turn_away(server, id) {
-    any Clock.monotonic() returned now {
-      server.scripts.get(id) is some(script)
-        and server.broker.choices.get(id) is some(chosen)
-        and now >= script.asked_at + chosen.wait_limit
-    }
-  }
-
-  now = Clock.monotonic()
-  for id in @broker.turns.scripts() {
-    if now >= @wait_deadline(id) { @turn_away(id) }
-  }
-}
-
-fn Server.turn_away(edit self, id: ScriptId) {
-  // By the time that a script is told, its request is neither in the queue nor at the meter.
-  claim before Server.answer(server, script, answer) {
-    script == id and answer is :error(_) and not server.broker.owes(id)
-  }
-
-  // allow(slow-guard): the queue has at most one request for each script.
-  @broker.withdraw(id)
-  @answer(id, :error("the meter is busy"))
-}
-
-// Dismisses the waiting scripts that have gone, if a turn may be about to begin or it's time to.
-fn Server.call_roll(edit self) {
-  // A script that can still hear its answer keeps its place.
-  claim before Broker.withdraw(_, _) { last Connection.is_abandoned returned true }
-
-  deadline = @timers.roll_call_deadline(@broker) else return
-  if not @broker.is_free() and not has_passed(deadline) { return }
-  for id in @broker.turns.scripts() {
-    if not @scripts[id].is_abandoned() { continue }
-
-    // allow(slow-guard): the queue has at most one request for each script.
-    @broker.withdraw(id)
-    @dismiss(id)
-  }
-
-  @timers.restart_roll_call()
-}
-
-// Lingering ends early if a script's limit on waiting runs out.
-fn Server.is_lingering(self) -> Bool {
-  claim if @broker.turns.has_urgent() { not result }
-
-  deadline = @timers.linger_deadline(@broker) else return false
-  not has_passed(deadline) and not has_passed(@first_wait_deadline())
-}
-
 // Goes on until the helper has a command to answer, or there's none to give it.
 fn Server.use_meter(edit self) {
   proved require @knows_helper()
@@ -435,60 +208,6 @@ fn Server.take_step(edit self, step: Step) {
   }
 
   if not (was_free and @broker.is_free()) { @end_long_waits() }
-}
-
-fn Server.start_turn(edit self) {
-  // A script is only told that its sequence has begun once it has the meter.
-  claim before Server.answer(server, id, answer) { answer is :ok and server.broker.holder == id }
-
-  if not @broker.is_free() or @is_lingering() { return }
-  @turn_began_at = Clock.monotonic()
-  if @broker.start_turn() is some(holder) { @answer(holder, :ok) }
-}
-
-fn Server.send_command(edit self) {
-  proved require @knows_helper()
-  claim @knows_helper()
-
-  claim before Helper.send(helper, command) { helper.is_running() or is_resync(command) }
-
-  // The helper is sent each command that the broker gives, once, and no others.
-  claim before Helper.send(_, command) {
-    last Broker.next_command returned command and not Helper.send called
-  }
-
-  claim after Broker.next_command(_, _) returned some(command) { Helper.send(_, command) called }
-
-  // Each command follows a fresh look that found the folder in place.
-  claim before Helper.send(_, _) { (old @lobby).was_seen_in_place() }
-
-  // The broker is told that the meter has rested just when the limit has passed since its reading,
-  // or that and 250 ms have since the helper's last answer.
-  claim before Broker.next_command(_, told) {
-    clock = old @rest_clock
-    last uptime returned now
-      and if now >= clock.earliest_answer_at + max(clock.trust, 250ms) {
-        told is :since_answer
-      } else if now >= clock.earliest_reading_at + clock.trust {
-        told is :since_reading
-      } else {
-        told is :too_short
-      }
-  }
-
-  // If it can't be sent, all that a script can get is an error.
-  claim before Server.answer(_, _, answer) { answer is :error(_) }
-
-  @lobby.check_in_place()
-  now = uptime()
-  command = @broker.next_command(@rest_clock.rest_at(now)) else return
-  @rest_clock.note_command(now)
-  @helper.send(command) catch e {
-    Log.line("{e}")
-    return @lose_step(:helper_ended)
-  }
-
-  @timers.restart_answer()
 }
 
 // Waits until a pipe is ready, a script may have arrived or a time limit has run out.
