@@ -19,13 +19,14 @@ fn Server.send_command(edit self) {
 
   // The helper is sent each command that the broker gives, once, and no others.
   claim before Helper.send(_, command) {
-    last Broker.next_command returned command and not Helper.send called
+    last Broker.next_command returned command
+      and Helper.send.calls.size + 1 == Broker.next_command.calls.size
   }
 
   claim after Broker.next_command(_, _) returned some(command) { Helper.send(_, command) called }
 
   // Each command follows a fresh look that found the folder in place.
-  claim before Helper.send(_, _) { (old @lobby).was_seen_in_place() }
+  claim before Helper.send(_, _) { (old @lobby).was_seen_in_place() and not Helper.send called }
 
   // The broker is told that the meter has rested just when the limit has passed since its reading,
   // or that and 250 ms have since the helper's last answer.
@@ -68,7 +69,6 @@ fn Server.note_silence(edit self) {
   if @helper.is_silent() { @rest_clock.note_silence(now) }
 }
 
-// The silence is noted so often that a slow answer adds next to nothing to the rest after it.
 fn Server.silence_deadline(self) -> MonotonicTime? {
   if @broker.meter.asked is none { return none }
   Clock.monotonic() + @rest_clock.silence_interval()
