@@ -1,31 +1,25 @@
-// The commands that talk to a broker, each through a new pair of pipes in its folder.
+// The commands that talk to a broker: `connect` for a script, and `status` and `free` for an
+// operator.
 import error
-import exec
-import file_details
 import io
 import net
 import streams
 import system
 import tasks
-import unix
 import ./inflow
-import ./lobby { Visitor }
 import ./presence { Presence }
 import ./protocol { Order }
+import ./visit { Visit, not_taken, patience }
 
-// How long a broker has to take the pipes, and to reply if they're an operator's.
-const patience = 10s
-
-const not_taken = "no broker has taken the pipes"
+const no_reply = "the broker didn't answer"
 
 // Stands in for the helper command, so that a script that would run the helper can run this
 // instead. It relays standard input and output.
-pub fn run(folder: Path, name: Str) {
+pub fn connect(folder: Path, name: Str) {
   script = Presence.watch()
-  (commands, answers) = connect(folder, :script, name)
+  Visit { commands, answers, .. } =
+    Visit.begin(folder, :script, name, first_line: none) else fail error.other(not_taken)
 
-  // Nothing has been asked yet, so all that can be there is the pipe's end.
-  error.check(Net.peek(answers) is :quiet, not_taken)
   var received = 0
   (output_failure, sent) = tasks.race(
     () => {
@@ -42,13 +36,14 @@ pub fn run(folder: Path, name: Str) {
 // Has the broker carry out an order, and prints its reply once all of that has come.
 pub fn give_order(folder: Path, order: Order) {
   deadline = Clock.monotonic() + patience
-  (_orders, replies) = connect(folder, :operator, "operator", order.line())
-  io.write_stdout(tasks.limit_waits(deadline - Clock.monotonic(), () => read_reply(replies)))
+  var broker =
+    Visit.begin(folder, :operator, "operator", order.line()) else fail error.other(no_reply)
+  io.write_stdout(tasks.limit_waits(deadline - Clock.monotonic(), () => read_reply(edit broker)))
 }
 
-fn read_reply(replies: net.Conn) -> List<u8> {
+fn read_reply(edit broker: Visit) -> List<u8> {
   var lines = streams.LineReader.new(inflow.max_line_bytes), reply = List<u8>()
-  while replies.next_line(edit lines) catch _ { false } {
+  while broker.next_line(edit lines) catch _ { false } {
     match protocol.parse_answer(lines.line()) {
       some(:ok) => return reply
       some(:error(reason)) => fail error.other("{system.unquoted_line(reason)}")
@@ -56,60 +51,7 @@ fn read_reply(replies: net.Conn) -> List<u8> {
     }
   }
 
-  fail error.other("the broker didn't answer")
-}
-
-fn connect(
-  folder: Path,
-  visitor: Visitor,
-  name: Str,
-  first_line: Str = "",
-) -> (net.Conn, net.Conn) {
-  (input_path, output_path) = visitor.pipes(folder, "{name}-{Process.pid()}")
-  draft_path: Path = "{folder}/{name}-{Process.pid()}.new"
-  file_details.make_pipe(input_path, 0o666)
-  wait_for_broker(input_path, output_path, draft_path, first_line) catch e {
-    as_cleanup(
-      () => for path in [input_path, output_path, draft_path] { io.remove(path, durable: false) }
-    )
-    fail e
-  }
-}
-
-// The broker removes the names once it has the pipes open. If someone else removes them, the pipe
-// for answers has ended by the time that this returns.
-fn wait_for_broker(
-  input_path: Path,
-  output_path: Path,
-  draft_path: Path,
-  first_line: Str,
-) -> (net.Conn, net.Conn) {
-  file_details.make_pipe(draft_path, 0o666)
-
-  // A pipe that's opened both ways doesn't need a reader yet.
-  pipes = (open_pipe(input_path, :both), open_pipe(draft_path, :reads))
-
-  // A pipe that has never had a writer doesn't end. It only gets its name once it has had one,
-  // since a broker may then take it at any moment.
-  _first_writer = open_pipe(draft_path, :writes)
-  io.rename(draft_path, output_path, durable: false)
-
-  // A broker that's often held up by its log then deals with this as soon as it takes the pipes.
-  pipes.0.add(first_line)
-  deadline = Clock.monotonic() + patience
-  while io.exists(input_path) or io.exists(output_path) {
-    is_waiting = Clock.monotonic() < deadline and tasks.sleep(5ms) is :woke
-    error.check(is_waiting, not_taken)
-  }
-
-  pipes
-}
-
-fn open_pipe(path: Path, direction: exec.Direction) -> net.Conn {
-  match Exec.open_stream(path, direction) {
-    :ok(pipe) => pipe
-    :failed(reason) => fail io.error(path, reason)
-  }
+  fail error.other(no_reply)
 }
 
 // Returns the number of lines sent, or none if it was stopped before the end of the input. It keeps

@@ -1,5 +1,6 @@
-// One script's pair of pipes. Its next line isn't taken until its last answer has been written, so
-// a script that doesn't read its answers holds up only itself.
+// The broker's ends of a visitor's two pipes, whether that's a script or an operator's command. Its
+// next line isn't taken until its last answer has been written, so one that doesn't read its
+// answers holds up only itself.
 import net
 import tasks
 import ./inflow { Inflow, Line }
@@ -60,12 +61,12 @@ fn Connection.flush(edit self) {
   }
 }
 
-// Whether the script has had an answer to its last line, or has closed the pipe for its answers.
+// Whether the visitor has had an answer to its last line, or has closed the pipe for its answers.
 pub fn Connection.is_over(self) -> Bool {
   @state is :unheard or (@state is :listening and @lines.state is :ended)
 }
 
-// Whether the script has closed both its pipes, even if it left lines in one. The broker only
+// Whether the visitor has closed both its pipes, even if it left lines in one. The broker only
 // writes to the other, so all that `peek` can find there is its end.
 pub fn Connection.is_abandoned(self) -> Bool {
   Net.peek(@output) is not :quiet

@@ -18,9 +18,9 @@ import ./simulator
 // Lets several test scripts share one bench meter.
 type Benchmeter =
   | serve(helper_arguments: List<Text>, Serve)  // run the broker
-  | connect(name: Text, Connect)  // talk to the broker on standard input and output
-  | status(Connect)  // list the scripts, and say which has the meter
-  | free(number: Int, Connect)  // call off the sequence of the script with this number
+  | connect(name: Text, Client)  // talk to the broker on standard input and output
+  | status(Client)  // list the scripts, and say which has the meter
+  | free(number: Int, Client)  // call off the sequence of the script with this number
   | simulate(simulator.Options)  // act as the helper of a simulated meter
 
 data Serve {
@@ -34,7 +34,7 @@ data Serve {
   trust: Period = 1s,         // how long after a reading to rely on the meter's settings
 }
 
-data Connect {
+data Client {
   pipes: cli.File,  // the broker's folder
 }
 
@@ -43,7 +43,7 @@ type Period = Duration where it >= 0s, "can't be negative"
 
 Benchmeter is cli.Cli
 Serve is cli.Cli { pipes as "--pipes FOLDER", helper as "--helper PROGRAM" }
-Connect is cli.Cli { pipes as "--pipes FOLDER" }
+Client is cli.Cli { pipes as "--pipes FOLDER" }
 
 fn report(problem: LogLine) -> u8 { io.report(1, "benchmeter: {problem}") }
 
@@ -95,10 +95,9 @@ fn main() -> u8 {
   command = cli.read<Benchmeter>("benchmeter") catch e { return cli.report(e) }
   match command {
     :serve(arguments, serve) => run_broker(arguments, serve) catch e { report("{e}") }
-    :connect(name, connect) => run_client(() => client.run(connect.pipes.path(), name))
-    :status(connect) => run_client(() => client.give_order(connect.pipes.path(), :status))
-    :free(number, connect) =>
-      run_client(() => client.give_order(connect.pipes.path(), :free(number)))
+    :connect(name, target) => run_client(() => client.connect(target.pipes.path(), name))
+    :status(target) => run_client(() => client.give_order(target.pipes.path(), :status))
+    :free(number, target) => run_client(() => client.give_order(target.pipes.path(), :free(number)))
     :simulate(options) => {
       simulator.run(options) catch e { return report("{e}") }
       0

@@ -34,6 +34,17 @@ exec 7> stalled/operator-$stalled.reply
 echo "1 idle - dcv auto a" >&7
 rm stalled/*
 
+# It prints all of a long list that came before it had seen its pipes taken.
+mkdir quick
+"$PROGRAM" status --pipes quick > quick.stdout &
+quick=$!
+eventually test -p quick/operator-$quick.reply
+seq 500 | sed 's/$/ idle - dcv auto a/' > list
+{ cat list; echo OK; } > quick/operator-$quick.reply
+rm quick/*
+wait $quick
+cmp list quick.stdout
+
 exits 1 status
 exits 2 status 1
 exits 2 free
