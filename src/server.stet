@@ -188,6 +188,7 @@ fn Server.use_meter(edit self) {
     @take_step(:start_turn)
     if not @broker.meter.needs_command() { return }
     @take_step(:send_command)
+    if @broker.meter.asked is not none { return }
   }
 }
 

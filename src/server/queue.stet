@@ -34,13 +34,14 @@ fn Server.end_idle_sequence(edit self) {
   }
 }
 
-// When a waiting script's request has been in the queue for as long as it may.
-fn Server.wait_deadline(self, id: ScriptId) -> MonotonicTime {
-  @scripts[id].asked_at + @broker.choices[id].wait_limit
+// When a waiting script's request has been in the queue for as long as it may, if it has a limit.
+fn Server.wait_deadline(self, id: ScriptId) -> MonotonicTime? {
+  limit = @broker.choices[id].wait_limit
+  if limit == forever { none } else { @scripts[id].asked_at + limit }
 }
 
 fn Server.first_wait_deadline(self) -> MonotonicTime? {
-  @broker.turns.waiting.map(each => @wait_deadline(each.request.script)).min()
+  @broker.turns.waiting.filter_map(each => @wait_deadline(each.request.script)).min()
 }
 
 fn Server.end_long_waits(edit self) {
@@ -55,7 +56,7 @@ fn Server.end_long_waits(edit self) {
 
   now = Clock.monotonic()
   for id in @broker.turns.scripts() {
-    if now >= @wait_deadline(id) { @turn_away(id) }
+    if @wait_deadline(id) is some(deadline) and now >= deadline { @turn_away(id) }
   }
 }
 
